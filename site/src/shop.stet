@@ -1,0 +1,94 @@
+// The shop behind the gate, where shoppers browse and then pay.
+import ./costs { Costs, capacity }
+import ./habits
+import ./line { Shopper }
+
+// A payment that has been tried for this many ticks times out, and that order is lost.
+pub const payment_timeout = 3
+
+// A shopper, and the tick at which they began to browse or to pay.
+pub data Visit { shopper: Shopper, since: Int }
+
+// What happened in one tick. `paying` counts those who were already stuck there too.
+pub data Activity {
+  browsing: Int,
+  finished_browsing: Int,
+  paying: Int,
+  load: Int,
+  orders: Int,
+  failed: Int,
+}
+
+pub type Shop {
+  pub readonly browsing: List<Visit> = [],
+  pub readonly paying: List<Visit> = [],
+  pub readonly entered: Int = 0,
+  pub readonly just_looked: Int = 0,
+  pub readonly orders: Int = 0,
+  pub readonly failed: Int = 0,
+}
+  // Everyone who came in is still inside, or has left in exactly one way.
+  claim @entered == @browsing.size + @paying.size + @just_looked + @orders + @failed
+
+pub fn Shop.new() -> Shop { Shop {} }
+
+pub fn Shop.is_empty(self) -> Bool { @browsing.is_empty() and @paying.is_empty() }
+
+pub fn Shop.enter(edit self, shoppers: [Shopper], now: Int) {
+  claim @entered == old @entered + shoppers.size
+
+  @browsing.append(shoppers.map(shopper => Visit { shopper, since: now }))
+  @entered += shoppers.size
+}
+
+// Runs the tick that ends at `now`.
+pub fn Shop.run(edit self, now: Int, prices: Costs) -> Activity {
+  claim @entered == old @entered
+  claim @orders == old @orders + result.orders and @failed == old @failed + result.failed
+
+  finished_browsing = @finish_browsing(now, prices.buy_rate)
+  (browsing, paying) = (@browsing.size, @paying.size)
+  load = prices.load(browsing, paying)
+  orders = @take_payments(paying * useful_work(load) / max(load, 1))
+  failed = @time_out_payments(now)
+  Activity { browsing, finished_browsing, paying, load, orders, failed }
+}
+
+// Overloaded servers waste effort on retries, so the more they're asked for the less they do.
+fn useful_work(load: Int) -> Int {
+  if load <= capacity { load } else { max(capacity - (load - capacity) / 3, capacity * 3 / 10) }
+}
+
+// Returns how many shoppers finished.
+fn Shop.finish_browsing(edit self, now: Int, buy_rate: Int) -> Int {
+  var still_browsing = List<Visit>()
+  for index, visit in @browsing {
+    invariant still_browsing.size + @paying.size + @just_looked
+      == index + old @paying.size + old @just_looked
+
+    if now - visit.since < habits.browse_ticks(visit.shopper) {
+      still_browsing.push(visit)
+    } else if habits.wants_to_buy(visit.shopper, buy_rate) {
+      @paying.push(Visit { ..visit, since: now })
+    } else {
+      @just_looked += 1
+    }
+  }
+
+  finished = @browsing.size - still_browsing.size
+  @browsing = still_browsing
+  finished
+}
+
+fn Shop.take_payments(edit self, count: Int) -> Int {
+  @paying.remove_range(0, count)
+  @orders += count
+  count
+}
+
+fn Shop.time_out_payments(edit self, now: Int) -> Int {
+  before = @paying.size
+  @paying.retain(visit => now - visit.since + 1 < payment_timeout)
+  @failed += before - @paying.size
+  before - @paying.size
+}
