@@ -1,0 +1,37 @@
+// How many shoppers the console may admit, given what they'll cost later.
+
+// Whether the projection stays within the limit at every tick, with `count` more shoppers inside.
+pub spec fn fits(count: Int, projected: [Int], footprint: [Int], limit: Int) -> Bool {
+  every tick in 0..projected.size { projected[tick] + count * footprint[tick] <= limit }
+}
+
+// Returns how many of `wanted` shoppers can come in now.
+pub fn room_for(wanted: Size, projected: [Int], footprint: [Int], limit: Int) -> Size {
+  require footprint.size == projected.size
+  claim result <= wanted
+
+  // Nobody is admitted while the projection is over the limit.
+  claim if projected.any(load => load > limit) { result == 0 }
+
+  // Those who are admitted don't take it over the limit either.
+  claim result == 0 or fits(result, projected, footprint, limit)
+
+  // Nobody is kept waiting for whom there's room.
+  claim result == wanted
+    or not fits(0, projected, footprint, limit)
+    or not fits(result + 1, projected, footprint, limit)
+
+  var room = wanted
+  for tick, load in projected {
+    if load > limit { return 0 }
+    if footprint[tick] > 0 { room = min(room, (limit - load) / footprint[tick]) }
+  }
+
+  room
+}
+
+// The second tick has less to spare for each shopper, though the first is busier.
+expect room_for(99, [90, 40, 0], [1, 20, 0], 100) == 3
+expect room_for(2, [90, 40, 0], [1, 20, 0], 100) == 2
+expect room_for(99, [0, 0, 100], [1, 20, 0], 100) == 5
+expect room_for(99, [0, 0, 101], [1, 20, 0], 100) == 0
