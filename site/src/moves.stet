@@ -1,0 +1,18 @@
+// Everything that can be done to a sale. A night and its journal of moves are enough to play the
+// whole sale again.
+import ./costs { Slowdown }
+import ./features { Feature }
+
+// The most that checkout's load may be projected to reach, as a percentage of its capacity.
+pub type Limit = Int where 50 <= it <= 100
+
+pub type Move =
+  | hold_gate(is_held: Bool)
+  | set_limit(percent: Limit)
+  | let_in(count: u16)
+  | switch(feature: Feature, on: Bool)
+  | slow(slowdown: Slowdown, on: Bool)
+
+pub type Actor = engineer | console | fate
+
+pub data Entry { tick: Int, actor: Actor, move: Move }

@@ -1,0 +1,121 @@
+// One sale, from the doors opening until the last shopper has left.
+import ./clock { closing_tick, ticks_a_minute }
+import ./costs { Costs, Slowdown }
+import ./features { Switchboard }
+import ./forecast
+import ./gate
+import ./habits
+import ./line { Line }
+import ./moves { Actor, Entry, Limit, Move }
+import ./nights { Night, mishap }
+import ./shop { Activity, Shop }
+
+pub const slowdown_ticks = 3 * ticks_a_minute
+
+// What happened in one tick that has passed.
+pub data Sample { admitted: Int, activity: Activity }
+
+pub type Sale {
+  pub readonly night: Night,
+  pub readonly now: Int = 0,
+  pub readonly line: Line = Line(),
+  pub readonly shop: Shop = Shop(),
+  pub readonly board: Switchboard = Switchboard(),
+  pub readonly limit: Limit = 85,
+  pub readonly is_held: Bool = false,
+  // The tick at which each slowdown that's under way will end.
+  pub readonly slow_until: Map<Slowdown, Int> = Map(),
+  pub readonly history: List<Sample> = [],
+  pub readonly journal: List<Entry> = [],
+}
+  // The line is the only way into the shop.
+  claim @shop.entered == @line.admitted
+
+pub fn Sale.new(night: Night) -> Sale {
+  var sale = Sale { night }
+  sale.update_line()
+  sale
+}
+
+pub fn Sale.are_doors_open(self) -> Bool { @now < closing_tick }
+
+pub fn Sale.is_over(self) -> Bool { not @are_doors_open() and @shop.is_empty() }
+
+pub fn Sale.slowdowns(self) -> List<Slowdown> { Slowdown.all.filter(it => @slow_until.has(it)) }
+
+pub fn Sale.prices(self) -> Costs { costs.of_shop(@board).slowed_by(@slowdowns()) }
+
+pub fn Sale.projection(self) -> List<Int> { forecast.project(@shop, @now, @prices()) }
+
+pub fn Sale.limit_load(self) -> Int { costs.from_percent(@limit) }
+
+// How many the console will admit in the coming tick.
+pub fn Sale.allowance(self) -> Size {
+  if @is_held or not @are_doors_open() { return 0 }
+  (projected, footprint, limit) = (@projection(), forecast.footprint(@prices()), @limit_load())
+  wanted = min(@line.waiting.size, gate.pace(projected, footprint, limit))
+  gate.room_for(wanted, projected, footprint, limit)
+}
+
+// Plays one tick.
+pub fn Sale.step(edit self) {
+  spec before = old @line.admitted
+  spec projected = old @projection()
+  spec limit = old @limit_load()
+  claim @line.admitted == before + old @allowance()
+
+  // Nobody is admitted automatically while the projected load exceeds its limit.
+  claim if projected.any(load => load > limit) { @line.admitted == before }
+
+  // Those who are admitted don't take the projection over the limit.
+  claim @line.admitted == before
+    or gate.fits(@line.admitted - before, projected, forecast.footprint(old @prices()), limit)
+  claim if old @is_held { @line.admitted == before }
+
+  if @is_over() { return }
+  admitted = @allowance()
+  @admit(admitted)
+  @now += 1
+  @history.push(Sample { admitted, activity: @shop.run(@now, @prices()) })
+  @update_line()
+  @update_slowdowns()
+}
+
+fn Sale.admit(edit self, count: Size) { @shop.enter(@line.admit(count), @now) }
+
+fn Sale.update_line(edit self) {
+  claim @line.admitted == old @line.admitted
+
+  if not @are_doors_open() { return }
+  now = @now
+  @line.drop_impatient(shopper => now - shopper.joined_at >= habits.patience(shopper))
+  for _ in 0..@night.arrivals(now) { @line.join(now) }
+}
+
+fn Sale.update_slowdowns(edit self) {
+  now = @now
+  @slow_until.retain((_, until) => until > now)
+  if mishap(@night, now) is some(slowdown) { _ = @make(:slow(slowdown, true), :fate) }
+}
+
+// Makes a move and notes it in the journal. Returns false, and changes nothing, if it's refused.
+pub fn Sale.make(edit self, move: Move, actor: Actor) -> Bool {
+  // No other move admits anyone.
+  claim move is :let_in(_) or @line.admitted == old @line.admitted
+
+  if @is_over() { return false }
+  match move {
+    :hold_gate(is_held) => @is_held = is_held
+    :set_limit(percent) => @limit = percent
+    :let_in(count) => {
+      if not @are_doors_open() or @line.waiting.is_empty() { return false }
+      @admit(count)
+    }
+    :switch(feature, on) => if not @board.switch(feature, on) { return false }
+    :slow(slowdown, true) => @slow_until[slowdown] = @now + slowdown_ticks
+    :slow(slowdown, false) => _ = @slow_until.swap_remove(slowdown) else return false
+  }
+
+  @journal.push(Entry { tick: @now, actor, move })
+  true
+}
