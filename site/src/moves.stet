@@ -11,6 +11,8 @@ pub type Move =
   | set_limit(percent: Limit)
   | let_in(count: u16)
   | switch(feature: Feature, on: Bool)
+  | hand_back(feature: Feature)
+  | use_autopilot(on: Bool)
   | slow(slowdown: Slowdown, on: Bool)
 
 pub type Actor = engineer | console | fate

@@ -1,7 +1,8 @@
 // One sale, from the doors opening until the last shopper has left.
+import ./autopilot
 import ./clock { closing_tick, ticks_a_minute }
 import ./costs { Costs, Slowdown }
-import ./features { Switchboard }
+import ./features { Feature, Switchboard }
 import ./forecast
 import ./gate
 import ./habits
@@ -23,6 +24,9 @@ pub type Sale {
   pub readonly board: Switchboard = Switchboard(),
   pub readonly limit: Limit = 85,
   pub readonly is_held: Bool = false,
+  // Whether the console may switch features. It leaves alone those that the engineer has pinned.
+  pub readonly has_autopilot: Bool = true,
+  pub readonly pinned: Set<Feature> = Set(),
   // The tick at which each slowdown that's under way will end.
   pub readonly slow_until: Map<Slowdown, Int> = Map(),
   pub readonly history: List<Sample> = [],
@@ -48,6 +52,14 @@ pub fn Sale.prices(self) -> Costs { costs.of_shop(@board).slowed_by(@slowdowns()
 pub fn Sale.projection(self) -> List<Int> { forecast.project(@shop, @now, @prices()) }
 
 pub fn Sale.limit_load(self) -> Int { costs.from_percent(@limit) }
+
+pub fn Sale.longest_wait(self) -> Int { @line.longest_wait(@now) }
+
+// What a feature adds to the cost of an average visit, under the present slowdowns.
+pub fn Sale.cost_per_visit(self, feature: Feature) -> Int {
+  added = costs.of_feature(feature).slowed_by(@slowdowns())
+  forecast.footprint(Costs { ..added, buy_rate: @prices().buy_rate }).sum()
+}
 
 // How many the console will admit in the coming tick.
 pub fn Sale.allowance(self) -> Size {
@@ -78,6 +90,7 @@ pub fn Sale.step(edit self) {
   @now += 1
   @history.push(Sample { admitted, activity: @shop.run(@now, @prices()) })
   @update_line()
+  @run_autopilot()
   @update_slowdowns()
 }
 
@@ -90,6 +103,12 @@ fn Sale.update_line(edit self) {
   now = @now
   @line.drop_impatient(shopper => now - shopper.joined_at >= habits.patience(shopper))
   for _ in 0..@night.arrivals(now) { @line.join(now) }
+}
+
+fn Sale.run_autopilot(edit self) {
+  if @has_autopilot and autopilot.choose(self) is some(choice) {
+    _ = @make(:switch(choice.feature, choice.on), :console)
+  }
 }
 
 fn Sale.update_slowdowns(edit self) {
@@ -111,7 +130,12 @@ pub fn Sale.make(edit self, move: Move, actor: Actor) -> Bool {
       if not @are_doors_open() or @line.waiting.is_empty() { return false }
       @admit(count)
     }
-    :switch(feature, on) => if not @board.switch(feature, on) { return false }
+    :switch(feature, on) => {
+      if not @board.switch(feature, on) { return false }
+      if actor == :engineer { @pinned.add(feature) }
+    }
+    :hand_back(feature) => if not @pinned.swap_remove(feature) { return false }
+    :use_autopilot(on) => @has_autopilot = on
     :slow(slowdown, true) => @slow_until[slowdown] = @now + slowdown_ticks
     :slow(slowdown, false) => _ = @slow_until.swap_remove(slowdown) else return false
   }

@@ -1,6 +1,4 @@
-fn play(edit sale: Sale, ticks: Int) {
-  for _ in 0..ticks { sale.step() }
-}
+import ./helpers { play }
 
 fn projected_peak(sale: Sale) -> Int { forecast.peak(sale.projection()).load }
 
@@ -15,6 +13,7 @@ test "the gate narrows for a wave that hasn't reached checkout yet" {
 
 test "with nothing going wrong, checkout stays busy and no payment fails" {
   var sale = Sale(:lanterns)
+  _ = sale.make(:use_autopilot(false), :engineer)
   play(edit sale, 66)
   expect sale.shop.failed == 0
   for sample in sale.history[24..] { expect 70 <= costs.percent(sample.activity.load) <= 90 }
@@ -51,4 +50,24 @@ test "nobody gets in after closing, and a finished sale stays as it is" {
   finished = sale
   sale.step()
   expect not sale.make(:switch(:videos, false), :engineer) and sale == finished
+}
+
+// This looks only at who is inside and what's running, and not at what the rules say they did.
+test "the three rules hold whatever the engineer does" (night: Night, turns: List<(Move, u8)>) {
+  var sale = Sale(night)
+  for (move, pause) in turns[..min(turns.size, 8)] {
+    _ = sale.make(move, :engineer)
+    for _ in 0..pause % 8 {
+      (was_over_limit, entered) = (projected_peak(sale) > sale.limit_load(), sale.shop.entered)
+      sale.step()
+      expect not was_over_limit or sale.shop.entered == entered
+    }
+
+    inside = sale.shop.browsing.map(visit => visit.shopper.ticket)
+    expect inside == inside.sorted()
+    if inside.last() is some(newest) { expect sale.line.waiting.all(it => it.ticket > newest) }
+    for feature in Feature.all.filter(it => sale.board.is_on(it)) {
+      expect feature.needs().all(needed => sale.board.is_on(needed))
+    }
+  }
 }

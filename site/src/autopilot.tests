@@ -1,0 +1,50 @@
+import ./helpers { play }
+
+// Each switch that the console has made, and the tick that it made it at.
+fn switches(sale: Sale) -> List<(Int, Feature, Bool)> {
+  sale.journal.filter_map(entry => match entry.move {
+    :switch(feature, on) if entry.actor == :console => (entry.tick, feature, on)
+    else => none
+  })
+}
+
+test "a five-minute wait costs one minor feature a minute, and no major one" {
+  var sale = Sale(:lanterns)
+  play(edit sale, 66)
+  expect switches(sale)
+    == [(30, :gift_wrap, false), (36, :videos, false), (42, :bundles, false), (48, :photos, false)]
+}
+
+test "an overload costs major features too, which come back after it" {
+  var sale = Sale(:lanterns)
+  play(edit sale, 72)
+  expect not sale.board.is_on(:delivery) and not sale.board.is_on(:coupons)
+  play(edit sale, 48)
+  expect Feature.all.all(feature => sale.board.is_on(feature) == not is_minor(feature))
+}
+
+test "a feature that the engineer pinned is left alone until it's handed back" {
+  var sale = Sale(:lanterns)
+  _ = sale.make(:switch(:videos, true), :engineer)
+  play(edit sale, 60)
+  expect sale.board.is_on(:videos) and sale.board.is_on(:photos)
+  expect sale.make(:hand_back(:videos), :engineer)
+  play(edit sale, 12)
+  expect not sale.board.is_on(:videos)
+}
+
+test "no feature is given up for a line that the engineer is holding" {
+  var sale = Sale(:lanterns)
+  _ = sale.make(:hold_gate(true), :engineer)
+  play(edit sale, 60)
+  expect switches(sale).is_empty()
+}
+
+test "without the console's sacrifices, a slow bank makes payments fail" {
+  var helped = Sale(:lanterns), alone = Sale(:lanterns)
+  _ = alone.make(:use_autopilot(false), :engineer)
+  play(edit helped, 90)
+  play(edit alone, 90)
+  expect switches(alone).is_empty()
+  expect helped.shop.failed == 0 and alone.shop.failed > 500
+}
