@@ -1,0 +1,78 @@
+// The page's state: the sale that's being rehearsed, and the clock that plays it.
+import ./clock { tick_seconds }
+import ./moves { Move }
+import ./nights { Night }
+import ./sale { Sale }
+
+pub table Speed | times: Int {
+  slow          | 10
+  normal        | 20
+  fast          | 60
+}
+
+pub var sale = Sale(:lanterns)
+pub var is_running = false
+pub var speed = Speed.normal
+
+// How far the animation has got through the latest tick, from 0 to 1.
+pub var progress = 1.0
+
+pub live has_started = @is_running or @sale.now > 0
+pub live is_over = @sale.is_over()
+pub live projection = @sale.projection()
+pub live allowance = @sale.allowance()
+
+pub fn make(move: Move) -> Bool { @sale.make(move, :engineer) }
+
+pub fn set_speed(speed: Speed) { @speed = speed }
+
+pub fn play_or_pause() { @is_running = not @is_running and not @is_over }
+
+pub fn pause() { @is_running = false }
+
+pub fn step_once() {
+  @sale.step()
+  settle()
+}
+
+pub fn skip_to_end() {
+  while not @sale.is_over() { @sale.step() }
+  settle()
+}
+
+pub fn start_over() {
+  @sale = Sale(@sale.night)
+  settle()
+}
+
+// Whatever the engineer has set up before opening carries over to the other night.
+pub fn choose_night(night: Night) {
+  var fresh = Sale(night)
+  for entry in @sale.journal { _ = fresh.make(entry.move, entry.actor) }
+  @sale = fresh
+}
+
+fn settle() {
+  @is_running = false
+  @progress = 1.0
+}
+
+task run_clock {
+  run while @is_running
+
+  var last_frame = await Window.next_frame()
+  while not @sale.is_over() {
+    frame = await Window.next_frame()
+
+    // A hidden tab gets no frames, so a long gap counts as a short one.
+    seconds = min(frame - last_frame, 250.0) / 1000.0
+    last_frame = frame
+    @progress += seconds * F64(@speed.times) / F64(tick_seconds)
+    while @progress > 1.0 {
+      @progress -= 1.0
+      @sale.step()
+    }
+  }
+
+  settle()
+}

@@ -1,0 +1,92 @@
+// The shop floor from left to right: the line, the gate, the pages, checkout and the orders.
+import icons { Icon }
+import ../clock
+import ../costs
+import ../nights { Night }
+import ../rehearsal
+
+pub view Floor() {
+  <section class="panel floor" aria-label="The shop floor">
+    <Figures/>
+    <div class="stage">
+      if not rehearsal.has_started { <Briefing/> }
+    </div>
+  </section>
+}
+
+view Figures() {
+  live line = rehearsal.sale.line
+  live shop = rehearsal.sale.shop
+  live load = costs.percent(rehearsal.sale.history.last()?.activity.load else 0)
+
+  <dl class="figures">
+    <Figure name="Waiting" value={@line.waiting.size.with_commas()} note={line_note()}/>
+    <Figure
+      name="Admitting"
+      value="{(rehearsal.allowance * clock.ticks_a_minute).with_commas()}/min"
+      note={ticket_note()}
+    />
+    <Figure
+      name="Browsing"
+      value={@shop.browsing.size.with_commas()}
+      note="{@shop.just_looked.with_commas()} left without buying"
+    />
+    <Figure
+      name="Checkout load"
+      value="{@load}%"
+      note="{@shop.paying.size.with_commas()} stuck paying"
+      is_bad={@load > 100}
+    />
+    <Figure
+      name="Orders"
+      value={@shop.orders.with_commas()}
+      note="{@shop.failed.with_noun("payment")} failed"
+      is_bad={@shop.failed > 0}
+    />
+  </dl>
+}
+
+fn line_note() -> Text {
+  gave_up = "{rehearsal.sale.line.gave_up.with_commas()} gave up"
+  if not rehearsal.sale.are_doors_open() { return gave_up }
+  "Longest wait {clock.span(rehearsal.sale.longest_wait())} · {gave_up}"
+}
+
+fn ticket_note() -> Text {
+  next = rehearsal.sale.line.waiting.first() else return "Nobody is in line"
+  "Next is ticket {next.ticket.with_commas()}"
+}
+
+view Figure(name: Str, value: Str, note: Str, is_bad: Bool = false) {
+  <div data-figure={name}>
+    <dt>{name}</dt>
+    <dd class="value">{value}</dd>
+    <dd class="note" class.danger={is_bad}>{note}</dd>
+  </div>
+}
+
+view Briefing() {
+  <div class="briefing">
+    <h2>"Whoever gets in now reaches checkout in about three minutes."</h2>
+    <p>
+      "The console projects that wave and sets the gate. You have half an hour to land as many orders as you can."
+    </p>
+    <fieldset aria-label="Night to rehearse">
+      for night in Night.all {
+        <label>
+          <input
+            type="radio"
+            name="night"
+            aria-label={night.title}
+            checked={rehearsal.sale.night == night}
+            on.change={rehearsal.choose_night(night)}
+          />
+          <span><strong>{night.title}</strong><small>{night.story}</small></span>
+        </label>
+      }
+      <button class="primary" on.click={rehearsal.play_or_pause()}>
+        <Icon name={icons.door_open}/>"Open the doors"
+      </button>
+    </fieldset>
+  </div>
+}

@@ -1,0 +1,39 @@
+header {
+  position: sticky;
+  top: 0;
+  z-index: 5;
+  display: grid;
+  grid-template-columns: 1fr auto 1fr;
+  align-items: center;
+  gap: 0.5rem 1.5rem;
+  padding-block: 0.6rem;
+  background: var(--background);
+}
+
+.title { display: flex; align-items: center; gap: 0.5rem; color: var(--marigold); font-size: 1.25rem; }
+h1 { margin: 0; color: var(--foreground); font: 600 1.25rem var(--font-heading); white-space: nowrap; }
+h1 span { color: var(--muted-foreground); font-weight: 400; }
+
+.clock { display: flex; align-items: center; gap: 0.9rem; }
+.clock time { font-size: 1.7rem; font-weight: 600; line-height: 1; }
+.clock > div { display: grid; gap: 0.3rem; width: 16.5rem; }
+.clock p { margin: 0; color: var(--muted-foreground); font-size: 0.8rem; white-space: nowrap; }
+.clock progress { width: 100%; height: 4px; }
+
+.transport { display: flex; align-items: center; justify-content: end; gap: 0.25rem; }
+.transport .segmented { margin-inline-end: 0.5rem; }
+.play { width: 5.8rem; }
+
+@media (width < 72rem) {
+  header { grid-template-columns: 1fr auto; top: -2.5rem; }
+  .title { grid-column: 1 / -1; }
+}
+
+@media (width < 52rem) {
+  header { grid-template-columns: minmax(0, 1fr); }
+  .clock > div { flex: 1; width: 0; }
+  .clock p { overflow: hidden; text-overflow: ellipsis; }
+  .transport { justify-content: space-between; gap: 0; flex-wrap: wrap; }
+  .transport .segmented { margin: 0; }
+  .play { width: auto; }
+}
