@@ -53,6 +53,8 @@ pub fn Sale.projection(self) -> List<Int> { forecast.project(@shop, @now, @price
 
 pub fn Sale.limit_load(self) -> Int { costs.from_percent(@limit) }
 
+pub fn Sale.latest_load(self) -> Int { @history.last()?.activity.load else 0 }
+
 pub fn Sale.longest_wait(self) -> Int { @line.longest_wait(@now) }
 
 // What a feature adds to the cost of an average visit, under the present slowdowns.

@@ -1,7 +1,7 @@
 .floor { padding: 0; gap: 0; overflow: hidden; background: linear-gradient(#1b1745, #14122e); }
 
 /* The columns line up with the parts of the picture below them. */
-.figures { display: grid; grid-template-columns: 22% 21% 27% 14% 16%; gap: 0; margin: 0; }
+.figures { display: grid; grid-template-columns: 23% 21% 28% 14% 14%; gap: 0; margin: 0; }
 .figures > div { padding: 0.7rem 0 0 1rem; }
 dt { color: var(--muted-foreground); font-size: 0.72rem; letter-spacing: 0.07em; text-transform: uppercase; }
 dd { margin: 0; }
@@ -10,7 +10,8 @@ dd { margin: 0; }
 .note:not(.danger) { color: var(--muted-foreground); }
 [data-figure="Orders"] .value { color: var(--marigold); }
 
-.stage { position: relative; height: 11.5rem; }
+.stage { position: relative; }
+.key { position: absolute; inset: auto 0 0.1rem; margin: 0; color: var(--muted-foreground); font-size: 0.7rem; text-align: center; }
 
 .briefing {
   position: absolute;
@@ -32,7 +33,7 @@ dd { margin: 0; }
 .briefing button { height: auto; padding-inline: 1.1rem; font-size: 1rem; }
 
 @media (width < 78rem) {
-  .stage { height: auto; }
+  .key { position: static; }
   .briefing { position: static; margin: 0.75rem; padding: 1rem; }
 }
 

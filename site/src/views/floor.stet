@@ -4,12 +4,21 @@ import ../clock
 import ../costs
 import ../nights { Night }
 import ../rehearsal
+import ../scene
+import ./floor_picture { FloorPicture }
 
 pub view Floor() {
   <section class="panel floor" aria-label="The shop floor">
     <Figures/>
     <div class="stage">
-      if not rehearsal.has_started { <Briefing/> }
+      <FloorPicture/>
+      if rehearsal.has_started {
+        <p class="key">
+          "A dot is {scene.shoppers_a_dot} shoppers. A lantern is {scene.orders_a_lantern} orders."
+        </p>
+      } else {
+        <Briefing/>
+      }
     </div>
   </section>
 }
@@ -17,7 +26,7 @@ pub view Floor() {
 view Figures() {
   live line = rehearsal.sale.line
   live shop = rehearsal.sale.shop
-  live load = costs.percent(rehearsal.sale.history.last()?.activity.load else 0)
+  live load = costs.percent(rehearsal.sale.latest_load())
 
   <dl class="figures">
     <Figure name="Waiting" value={@line.waiting.size.with_commas()} note={line_note()}/>

@@ -1,0 +1,123 @@
+// Where each dot of the floor's picture goes. Both x and y run from 0 to 1.
+import ./habits
+import ./line { Shopper }
+import ./sale { Sale }
+import ./shop { Activity, Visit }
+
+pub const shoppers_a_dot = 5
+pub const orders_a_lantern = 100
+
+pub const gate_x = 0.25
+pub const checkout_x = 0.75
+
+// A longer line than this runs off the left edge.
+const longest_line_shown = 13_000.0
+const flight_ticks = 6.0
+
+// `warmth` runs from 0 to 1, as a shopper runs out of patience or gets close to paying.
+pub data Dot { x: F64, y: F64, warmth: F64 = 0.0 }
+
+pub data Scene {
+  waiting: List<Dot>,
+  browsing: List<Dot>,
+  stuck: List<Dot>,
+  lanterns: List<Dot>,
+  fallen: List<Dot>,
+}
+
+// `progress` says how far the picture has got from the previous tick to the sale's present one.
+pub fn of(sale: Sale, progress: F64) -> Scene {
+  time = F64(sale.now - 1) + progress
+  Scene {
+    waiting: waiting_dots(sale, progress),
+    browsing: sale.shop.browsing.filter_map(visit => browsing_dot(visit, time)),
+    stuck: sale.shop.paying.filter_map(stuck_dot),
+    lanterns: releases_of(sale, orders_a_lantern, it => it.orders).map(it => lantern(it, time)),
+    fallen: releases_of(sale, shoppers_a_dot, it => it.failed).map(it => fallen_dot(it, time)),
+  }
+}
+
+fn is_drawn(shopper: Shopper) -> Bool { shopper.ticket % shoppers_a_dot == 0 }
+
+// A fixed number from 0 to 1 that looks random. Each salt gives a different one.
+fn scatter(number: Int, salt: F64) -> F64 {
+  noise = (F64(number) * salt).sin() * 43_758.5453
+  noise - noise.floor()
+}
+
+fn blend(from: F64, to: F64, share: F64) -> F64 {
+  t = share.clamp(0.0, 1.0)
+  from + (to - from) * t * t * (3.0 - 2.0 * t)
+}
+
+// Each shopper keeps to one lane, which narrows to the middle as `clearance` falls to 0.
+fn lane(shopper: Shopper, clearance: F64) -> F64 {
+  0.5 + (scatter(shopper.ticket, 12.9898) - 0.5) * blend(0.16, 0.8, clearance)
+}
+
+fn waiting_dots(sale: Sale, progress: F64) -> List<Dot> {
+  still_to_shuffle = F64(sale.history.last()?.admitted else 0) * (1.0 - progress)
+  var dots = List<Dot>()
+  for place, shopper in sale.line.waiting {
+    if not is_drawn(shopper) { continue }
+    back = (F64(place) + still_to_shuffle) / longest_line_shown
+    if back > 1.0 { break }
+    warmth = F64(sale.now - shopper.joined_at) / F64(habits.patience(shopper))
+    dots.push(Dot { x: gate_x * (1.0 - back.pow(0.8)), y: lane(shopper, back * 7.0), warmth })
+  }
+
+  dots
+}
+
+// A shopper crosses the floor in just the time that they browse for, so a wave can be seen coming.
+fn browsing_dot(visit: Visit, time: F64) -> Dot? {
+  if not is_drawn(visit.shopper) { return none }
+
+  // Those admitted in one tick come through the gate one after another.
+  delay = scatter(visit.shopper.ticket, 78.233)
+  duration = F64(habits.browse_ticks(visit.shopper) - 1) - delay
+  way = ((time - F64(visit.since) - delay) / duration).clamp(0.0, 1.0)
+  y = lane(visit.shopper, min(way, 1.0 - way * 0.96) * 6.0)
+  Dot { x: gate_x + (checkout_x - gate_x) * way, y, warmth: way }
+}
+
+fn stuck_dot(visit: Visit) -> Dot? {
+  if not is_drawn(visit.shopper) { return none }
+  back = scatter(visit.shopper.ticket, 39.425)
+  Dot { x: checkout_x - 0.004 - 0.018 * back, y: lane(visit.shopper, 0.5) }
+}
+
+// Something that came out of checkout: which one it was, and when.
+data Release { number: Int, time: F64 }
+
+// One release for each `batch` of whatever `count` reads from the sale's history.
+fn releases_of(sale: Sale, batch: Int, count: fn(Activity) -> Int) -> List<Release> {
+  var releases = List<Release>(), total = 0
+  for tick, sample in sale.history {
+    total += count(sample.activity)
+    while (releases.size + 1) * batch <= total {
+      releases.push(Release { number: releases.size + 1, time: F64(tick) })
+    }
+  }
+
+  releases
+}
+
+fn lantern(release: Release, time: F64) -> Dot {
+  flown = (time - release.time) / flight_ticks
+  sway = (time * 0.3 + F64(release.number)).sin() * 0.012
+  x = 0.81 + 0.18 * scatter(release.number, 12.9898)
+  y = 0.08 + 0.7 * scatter(release.number, 78.233) + sway
+  Dot {
+    x: blend(checkout_x + 0.02, x, flown * 1.4),
+    y: blend(0.5, y, flown),
+    warmth: scatter(release.number, 39.425),
+  }
+}
+
+fn fallen_dot(release: Release, time: F64) -> Dot {
+  fallen = (time - release.time) / flight_ticks
+  x = 0.81 + 0.18 * scatter(release.number, 12.9898)
+  y = 0.97 - 0.08 * scatter(release.number, 78.233)
+  Dot { x: blend(checkout_x + 0.02, x, fallen * 2.0), y: blend(0.5, y, fallen) }
+}
