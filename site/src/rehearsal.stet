@@ -22,6 +22,9 @@ pub live is_over = @sale.is_over()
 pub live projection = @sale.projection()
 pub live allowance = @sale.allowance()
 
+// How many more shoppers the chart should suppose were let in now.
+pub live supposing = if @has_started { 0 } else { @sale.line.waiting.size }
+
 pub fn make(move: Move) -> Bool { @sale.make(move, :engineer) }
 
 pub fn set_speed(speed: Speed) { @speed = speed }

@@ -14,7 +14,7 @@ import ./shop { Activity, Shop }
 pub const slowdown_ticks = 3 * ticks_a_minute
 
 // What happened in one tick that has passed.
-pub data Sample { admitted: Int, activity: Activity }
+pub data Sample { admitted: Int, prices: Costs, is_slowed: Bool, activity: Activity }
 
 pub type Sale {
   pub readonly night: Night,
@@ -90,7 +90,9 @@ pub fn Sale.step(edit self) {
   admitted = @allowance()
   @admit(admitted)
   @now += 1
-  @history.push(Sample { admitted, activity: @shop.run(@now, @prices()) })
+  prices = @prices()
+  activity = @shop.run(@now, prices)
+  @history.push(Sample { admitted, prices, is_slowed: not @slow_until.is_empty(), activity })
   @update_line()
   @run_autopilot()
   @update_slowdowns()

@@ -1,0 +1,94 @@
+// Checkout's load as it has been, and as it's projected to be.
+import ../clock
+import ../costs { capacity, percent }
+import ../forecast
+import ../rehearsal
+import ../wave { Bar }
+
+// The admissions strip is full at this many in a tick.
+const busiest_gate = 400
+
+pub view WaveChart() {
+  live bars = wave.bars(rehearsal.sale, rehearsal.supposing)
+  live ceiling = wave.ceiling(@bars.map(bar => max(bar.load, bar.supposed)).max() else 0)
+  live peak = forecast.peak(rehearsal.projection)
+
+  <section class="panel chart" aria-label="The wave">
+    <header>
+      <h2>"The wave at checkout"</h2>
+      <ul class="legend">
+        <li class="pages">"Browsing"</li>
+        <li class="payments">"Paying"</li>
+        <li class="over">"Overload"</li>
+        <li class="gate">"Admitted by the console"</li>
+      </ul>
+    </header>
+    <div class="plot" style.--slots={wave.slots} style.--past={wave.past_ticks}>
+      <div class="future"></div>
+      <div class="bars" role="img" aria-label="Load at checkout. {peak_words(@peak)}">
+        for bar in @bars { <LoadBar bar={bar} ceiling={@ceiling}/> }
+      </div>
+      <div class="rule capacity" style.bottom="{share(capacity, @ceiling)}%">
+        <span>"Capacity"</span>
+      </div>
+      <div class="rule limit" style.bottom="{share(rehearsal.sale.limit_load(), @ceiling)}%">
+        <span>"Limit {rehearsal.sale.limit}%"</span>
+      </div>
+      <div class="captions">
+        <p class="peak" class.danger={@peak.load > rehearsal.sale.limit_load()}>
+          {peak_words(@peak)}
+        </p>
+        if rehearsal.supposing > 0 { <p class="supposed">{supposed_words(@bars)}</p> }
+      </div>
+      if rehearsal.sale.now == 0 {
+        <p class="hint">"The load so far will be drawn here, and the projection to the right."</p>
+      }
+    </div>
+    <Axis bars={@bars}/>
+  </section>
+}
+
+fn share(part: Int, whole: Int) -> F64 { (F64(part) * 1000.0 / F64(max(whole, 1))).round() / 10.0 }
+
+fn peak_words(peak: forecast.Peak) -> Text {
+  if peak.load == 0 { return "Nobody is inside, so no load is projected" }
+  "Projected to peak at {percent(peak.load)}% in {clock.span(peak.ahead)}"
+}
+
+fn supposed_words(bars: [Bar]) -> Text {
+  highest = percent(bars.map(bar => bar.supposed).max() else 0)
+  "If {rehearsal.supposing.with_commas()} came in now: {highest}%"
+}
+
+view LoadBar(bar: Bar, ceiling: Int) {
+  // A projection is held to the limit, but a real load only does harm above capacity.
+  live is_over =
+    bar.load > (if bar.is_projected() { rehearsal.sale.limit_load() } else { capacity })
+
+  <div
+    class="bar"
+    class.projected={bar.is_projected()}
+    class.over={@is_over}
+    class.slowed={bar.is_slowed}
+    style.grid-column={bar.slot + 1}
+    data-tip="{clock.time_of_day(bar.tick)} · {percent(bar.load)}%"
+  >
+    if bar.supposed > bar.load { <b style.height="{share(bar.supposed, ceiling)}%"></b> }
+    <div style.height="{share(bar.load, ceiling)}%">
+      <i style.height="{share(bar.pages, bar.load)}%"></i>
+    </div>
+  </div>
+}
+
+view Axis(bars: [Bar]) {
+  <div class="axis" aria-hidden="true" style.--slots={wave.slots}>
+    for bar in bars {
+      <div style.grid-column={bar.slot + 1}>
+        <i style.height="{min(share(bar.admitted, busiest_gate), 100.0)}%"></i>
+        if bar.tick % (2 * clock.ticks_a_minute) == 0 {
+          <span>{clock.hour_and_minute(bar.tick)}</span>
+        }
+      </div>
+    }
+  </div>
+}
