@@ -24,6 +24,13 @@
 .console { max-width: 100rem; margin: auto; padding: 0 1rem 2rem; font-variant-numeric: tabular-nums; }
 main { display: grid; grid-template-columns: minmax(0, 1fr); gap: 0.75rem; }
 
+/* A band is a wide panel with a narrow one beside it, or below it if there's no room. */
+.band { display: grid; grid-template-columns: minmax(0, 1fr); gap: 0.75rem; }
+
+@media (width >= 64rem) {
+  .band { grid-template-columns: minmax(0, 1fr) 23rem; }
+}
+
 .panel {
   display: flex;
   flex-direction: column;

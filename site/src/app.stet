@@ -2,6 +2,7 @@
 import widgets/dialog
 import widgets/tooltips
 import ./views/floor { Floor }
+import ./views/gate_panel { GatePanel }
 import ./views/top_bar { TopBar }
 import ./views/wave_chart { WaveChart }
 
@@ -10,7 +11,10 @@ view Page() {
     <TopBar/>
     <main>
       <Floor/>
-      <WaveChart/>
+      <div class="band">
+        <WaveChart/>
+        <GatePanel/>
+      </div>
     </main>
     <dialog.ConfirmDialog/>
     <tooltips.Tooltips/>

@@ -17,15 +17,29 @@ pub var speed = Speed.normal
 // How far the animation has got through the latest tick, from 0 to 1.
 pub var progress = 1.0
 
-pub live has_started = @is_running or @sale.now > 0
+// The size of the batch whose button the engineer is pointing at, if any.
+var considered = 0
+
+pub live has_started = @is_running or @sale.now > 0 or @sale.line.admitted > 0
 pub live is_over = @sale.is_over()
 pub live projection = @sale.projection()
 pub live allowance = @sale.allowance()
 
-// How many more shoppers the chart should suppose were let in now.
-pub live supposing = if @has_started { 0 } else { @sale.line.waiting.size }
+// How many more shoppers the chart should suppose were let in now. Before opening, that's the whole
+// line, to show what the gate is for.
+pub live supposing = if not @sale.can_let_in() {
+  0
+} else if @considered == 0 and not @has_started {
+  @sale.line.waiting.size
+} else {
+  min(@considered, @sale.line.waiting.size)
+}
+
+pub fn consider(batch: Int) { @considered = batch }
 
 pub fn make(move: Move) -> Bool { @sale.make(move, :engineer) }
+
+pub fn hold_or_release() { _ = make(:hold_gate(not @sale.is_held)) }
 
 pub fn set_speed(speed: Speed) { @speed = speed }
 

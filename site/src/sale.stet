@@ -45,6 +45,8 @@ pub fn Sale.are_doors_open(self) -> Bool { @now < closing_tick }
 
 pub fn Sale.is_over(self) -> Bool { not @are_doors_open() and @shop.is_empty() }
 
+pub fn Sale.can_let_in(self) -> Bool { @are_doors_open() and not @line.waiting.is_empty() }
+
 pub fn Sale.slowdowns(self) -> List<Slowdown> { Slowdown.all.filter(it => @slow_until.has(it)) }
 
 pub fn Sale.prices(self) -> Costs { costs.of_shop(@board).slowed_by(@slowdowns()) }
@@ -131,7 +133,7 @@ pub fn Sale.make(edit self, move: Move, actor: Actor) -> Bool {
     :hold_gate(is_held) => @is_held = is_held
     :set_limit(percent) => @limit = percent
     :let_in(count) => {
-      if not @are_doors_open() or @line.waiting.is_empty() { return false }
+      if not @can_let_in() { return false }
       @admit(count)
     }
     :switch(feature, on) => {

@@ -40,8 +40,11 @@ pub view WaveChart() {
         </p>
         if rehearsal.supposing > 0 { <p class="supposed">{supposed_words(@bars)}</p> }
       </div>
-      if rehearsal.sale.now == 0 {
-        <p class="hint">"The load so far will be drawn here, and the projection to the right."</p>
+      if not rehearsal.has_started {
+        <p class="hint">
+          "Browsing is cheap, so a shop that let the whole line in would look healthy at first. "
+          "Then they would all come to pay. →"
+        </p>
       }
     </div>
     <Axis bars={@bars}/>

@@ -1,0 +1,16 @@
+.gate { justify-content: space-between; }
+
+.verdict { --tone: var(--violet); min-height: 4.4rem; display: grid; align-content: center; padding: 0.3rem 0.8rem; border-radius: var(--radius); background: color-mix(in srgb, var(--tone) 14%, transparent); }
+.verdict.open { --tone: var(--teal); }
+.verdict.alarm { --tone: var(--rose); }
+.verdict strong { color: var(--tone); font-size: 1.15rem; }
+.verdict p { margin: 0; font-size: 0.82rem; line-height: 1.3; }
+
+.limit { gap: 0.1rem; }
+.limit span { display: flex; justify-content: space-between; }
+.limit input { width: 100%; height: 1.4rem; min-height: 0; }
+small { color: var(--muted-foreground); font-size: 0.76rem; }
+
+.by-hand { display: flex; flex-wrap: wrap; align-items: center; gap: 0.2rem 0.35rem; }
+.by-hand span { flex: 1; font-weight: 500; white-space: nowrap; }
+.by-hand small { width: 100%; }

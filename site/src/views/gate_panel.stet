@@ -1,0 +1,108 @@
+// What the gate is doing and why, and the engineer's say in it.
+import icons { Icon }
+import ../clock
+import ../costs { percent }
+import ../forecast
+import ../moves { Limit }
+import ../rehearsal
+
+table Batch | label: Str | count: u16 {
+  small     | "250"      | 250
+  large     | "1,000"    | 1000
+  everyone  | "Everyone" | 65_535
+}
+
+pub view GatePanel() {
+  live is_held = rehearsal.sale.is_held
+  live is_closed = not rehearsal.sale.are_doors_open()
+
+  <section class="panel gate" aria-label="The gate">
+    <header>
+      <h2>"The gate"</h2>
+      <button class="small" disabled={@is_closed} on.click={rehearsal.hold_or_release()}>
+        <Icon name={if @is_held { icons.door_open } else { icons.hand }}/>
+        if @is_held { "Release the gate" } else { "Hold the gate" }
+      </button>
+    </header>
+    <Verdict/>
+    <label class="limit">
+      <span>"Limit on projected load"<strong>"{rehearsal.sale.limit}%"</strong></span>
+      <input
+        type="range"
+        aria-label="Limit on projected load"
+        min="50"
+        max="100"
+        disabled={@is_closed}
+        value={Int(rehearsal.sale.limit)}
+        on.input={if Limit.of(value) is some(limit) { _ = rehearsal.make(:set_limit(limit)) }}
+      />
+      <small>"Higher admits more, and leaves less to spare for a slowdown."</small>
+    </label>
+    <div class="by-hand">
+      <span>"Let in by hand"</span>
+      for batch in Batch.all { <BatchButton batch={batch}/> }
+      <small>"This ignores the limit. Point at a button to see its wave."</small>
+    </div>
+  </section>
+}
+
+view BatchButton(batch: Batch) {
+  <button
+    class="small"
+    aria-label="Let in {batch.label}"
+    disabled={not rehearsal.sale.can_let_in()}
+    on.pointerenter={rehearsal.consider(batch.count)}
+    on.focus={rehearsal.consider(batch.count)}
+    on.pointerleave={rehearsal.consider(0)}
+    on.blur={rehearsal.consider(0)}
+    on.click={
+      _ = rehearsal.make(:let_in(batch.count))
+      rehearsal.consider(0)
+    }
+  >
+    {batch.label}
+  </button>
+}
+
+data Words { title: Text, reason: Text }
+
+view Verdict() {
+  live words = verdict()
+
+  <div class="verdict" class.open={rehearsal.allowance > 0} class.alarm={is_over_limit()}>
+    <strong>{@words.title}</strong>
+    <p>{@words.reason}</p>
+  </div>
+}
+
+fn is_over_limit() -> Bool {
+  forecast.peak(rehearsal.projection).load > rehearsal.sale.limit_load()
+}
+
+fn verdict() -> Words {
+  if not rehearsal.sale.are_doors_open() {
+    return Words { title: "Closed for the night", reason: "Nobody is let in after half an hour." }
+  }
+
+  if rehearsal.sale.is_held {
+    return Words { title: "Held by you", reason: "The console admits nobody until you release it." }
+  }
+
+  if is_over_limit() {
+    peak = percent(forecast.peak(rehearsal.projection).load)
+    reason = "Those inside will take checkout to {peak}%, and the limit is {rehearsal.sale.limit}%."
+    return Words { title: "Shut: over the limit", reason }
+  }
+
+  if rehearsal.allowance == rehearsal.sale.line.waiting.size {
+    return Words { title: "Room for everyone", reason: "The whole line fits under the limit." }
+  }
+
+  if rehearsal.allowance == 0 {
+    return Words { title: "Shut: at the limit", reason: "There's no room until the wave passes." }
+  }
+
+  rate = (rehearsal.allowance * clock.ticks_a_minute).with_commas()
+  verb = if rehearsal.has_started { "Admitting" } else { "Ready to admit" }
+  Words { title: "{verb} {rate} a minute", reason: "That's a pace checkout can keep up with." }
+}

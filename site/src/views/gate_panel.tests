@@ -1,0 +1,62 @@
+import test_tabs { BrowserTab, css }
+import ../helpers { figure, open_console, step }
+
+with test_tabs
+
+fn verdict_shown(tab: BrowserTab) -> List<Text> { tab.texts(css(".verdict > *")) }
+
+test "a held gate admits nobody, and then goes on with the next ticket" {
+  tab = open_console()
+  step(tab, 1)
+  tab.click("Hold the gate")
+  step(tab, 3)
+  expect verdict_shown(tab)[0] == "Held by you"
+  expect figure(tab, "Admitting") == ["0/min", "Next is ticket 148"]
+  tab.click("Release the gate")
+  step(tab, 1)
+  expect verdict_shown(tab)[0] == "Admitting 882 a minute"
+  expect figure(tab, "Admitting")[1] == "Next is ticket 295"
+}
+
+// Each shopper's load peaks at 4,359, so 2,000 of them make 87.2% of capacity.
+test "a batch that takes the projection over the limit shuts the gate, until the limit is raised" {
+  tab = open_console()
+  tab.click("Let in 1,000")
+  tab.click("Let in 1,000")
+  expect verdict_shown(tab)
+    == ["Shut: over the limit", "Those inside will take checkout to 88%, and the limit is 85%."]
+  step(tab, 3)
+  expect figure(tab, "Browsing")[0] == "2,000" and figure(tab, "Admitting")[0] == "0/min"
+  tab.type("Limit on projected load", "100")
+  expect verdict_shown(tab)[0].starts_with("Admitting") and tab.is_visible("Limit 100%")
+}
+
+test "pointing at a batch shows its wave, and lets nobody in" {
+  tab = open_console()
+  tab.click("Hold the gate")
+  step(tab, 1)
+  tab.hover("Let in 1,000")
+  expect tab.texts(css(".supposed")) == ["If 1,000 came in now: 44%"]
+  tab.hover("Let in Everyone")
+  expect tab.texts(css(".supposed")) == ["If 7,278 came in now: 318%"]
+  tab.hover("Play")
+  expect tab.count(css(".supposed")) == 0 and figure(tab, "Browsing")[0] == "0"
+}
+
+test "there's nobody to let in twice, or after closing" {
+  tab = open_console()
+  tab.click("Let in Everyone")
+  expect figure(tab, "Browsing")[0] == "7,000" and tab.is_disabled("Let in 250")
+  tab.click("Skip to the end")
+  expect verdict_shown(tab)[0] == "Closed for the night"
+  expect tab.is_disabled("Let in 250") and tab.is_disabled("Hold the gate")
+}
+
+// Half of capacity carries 91 visits of 54,800 a tick, and 95% of that is 86.
+test "a limit that's set before opening carries over to another night" {
+  tab = open_console()
+  tab.type("Limit on projected load", "50")
+  tab.click("Gremlins")
+  expect verdict_shown(tab)[0] == "Ready to admit 516 a minute"
+  expect figure(tab, "Waiting")[0] == "4,000"
+}
