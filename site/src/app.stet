@@ -1,6 +1,8 @@
 // A console for rehearsing the opening of a festival sale.
 import widgets/dialog
+import widgets/toasts
 import widgets/tooltips
+import ./views/feature_panel { FeaturePanel }
 import ./views/floor { Floor }
 import ./views/gate_panel { GatePanel }
 import ./views/top_bar { TopBar }
@@ -15,8 +17,12 @@ view Page() {
         <WaveChart/>
         <GatePanel/>
       </div>
+      <div class="band">
+        <FeaturePanel/>
+      </div>
     </main>
     <dialog.ConfirmDialog/>
+    <toasts.ToastList/>
     <tooltips.Tooltips/>
   </div>
 }

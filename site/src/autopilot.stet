@@ -40,7 +40,8 @@ fn switchable(sale: Sale, on: Bool) -> List<Feature> {
 
 // Gives up whichever makes the most room for each buyer that it puts off.
 fn sacrifice(sale: Sale, candidates: [Feature]) -> Choice? {
-  best = try candidates.max_by(feature => sale.cost_per_visit(feature) / feature.appeal)
+  slowdowns = sale.slowdowns()
+  best = try candidates.max_by(it => forecast.share_of_load(it, slowdowns) * 100 / it.appeal)
   Choice { feature: best, on: false }
 }
 

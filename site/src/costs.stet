@@ -45,6 +45,11 @@ pub fn of_shop(board: Switchboard) -> Costs {
   }
 }
 
+// The orders that a feature wins, in thousandths of them all, when everything is running.
+pub fn share_of_sales(feature: Feature) -> Int {
+  feature.appeal * 1000 / of_shop(Switchboard()).buy_rate
+}
+
 // A load as a percentage of capacity. It's rounded up, so a load that's over a limit never reads as
 // being at it.
 pub fn percent(load: Int) -> Int { load.ceil_div(capacity / 100) }

@@ -1,6 +1,7 @@
 // Projects checkout's load from everyone who is already inside. A projection has a load for each
 // coming tick, until the slowest shopper must have left, and assumes that costs stay as they are.
-import ./costs { Costs }
+import ./costs { Costs, Slowdown }
+import ./features { Feature, Switchboard }
 import ./habits { finishing, longest_browse, staying }
 import ./shop { Shop }
 
@@ -19,6 +20,13 @@ pub fn footprint(prices: Costs) -> List<Int> {
   claim result.size == horizon
 
   List.filled_by(horizon, tick => expected_load(prices, 0, tick + 1))
+}
+
+// A feature's part of an average visit's load, in thousandths, when everything is running.
+pub fn share_of_load(feature: Feature, slowdowns: [Slowdown]) -> Int {
+  whole = costs.of_shop(Switchboard()).slowed_by(slowdowns)
+  part = Costs { ..costs.of_feature(feature).slowed_by(slowdowns), buy_rate: whole.buy_rate }
+  footprint(part).sum() * 1000 / footprint(whole).sum()
 }
 
 pub fn project(shop: Shop, now: Int, prices: Costs) -> List<Int> {

@@ -59,12 +59,6 @@ pub fn Sale.latest_load(self) -> Int { @history.last()?.activity.load else 0 }
 
 pub fn Sale.longest_wait(self) -> Int { @line.longest_wait(@now) }
 
-// What a feature adds to the cost of an average visit, under the present slowdowns.
-pub fn Sale.cost_per_visit(self, feature: Feature) -> Int {
-  added = costs.of_feature(feature).slowed_by(@slowdowns())
-  forecast.footprint(Costs { ..added, buy_rate: @prices().buy_rate }).sum()
-}
-
 // How many the console will admit in the coming tick.
 pub fn Sale.allowance(self) -> Size {
   if @is_held or not @are_doors_open() { return 0 }

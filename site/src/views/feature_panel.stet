@@ -1,0 +1,124 @@
+// The optional features, drawn as a map of what depends on what.
+import icons { Icon }
+import widgets/toasts
+import ../costs
+import ../features { Feature }
+import ../forecast
+import ../rehearsal
+import ../wording
+
+// A feature stands one column to the right of whatever it needs.
+table place(feature: Feature) -> (Int, Int) {
+  :reviews     => (0, 0)
+  :photos      => (1, 0)
+  :videos      => (2, 0)
+  :coupons     => (0, 1)
+  :suggestions => (1, 1)
+  :bundles     => (2, 1)
+  :stock       => (0, 2)
+  :delivery    => (1, 2)
+  :gift_wrap   => (2, 2)
+}
+
+pub view FeaturePanel() {
+  <section class="panel" aria-label="Features">
+    <header>
+      <h2>"Features to sacrifice"</h2>
+      <label class="autopilot">
+        <input
+          type="checkbox"
+          role="switch"
+          disabled={rehearsal.is_over}
+          checked={rehearsal.sale.has_autopilot}
+          on.change={_ = rehearsal.make(:use_autopilot(checked))}
+        />
+        "The console may switch them"
+      </label>
+    </header>
+    <div class="map">
+      <Wires column={0}/>
+      <Wires column={1}/>
+      for feature in Feature.all { <FeatureCard feature={feature}/> }
+    </div>
+  </section>
+}
+
+// The lines in the gap to the right of a column. One is lit while it holds a feature on.
+view Wires(column: Int) {
+  <svg
+    viewBox="0 0 10 30"
+    preserveAspectRatio="none"
+    aria-hidden="true"
+    style.--column={column * 2 + 2}
+  >
+    for feature in Feature.all {
+      for needed in feature.needs().filter(it => place(it).0 == column) {
+        (from, to) = (place(needed).1 * 10 + 5, place(feature).1 * 10 + 5)
+        <path
+          d="M0 {from} C6 {from} 4 {to} 10 {to}"
+          class.lit={rehearsal.sale.board.is_on(feature)}
+        />
+      }
+    }
+  </svg>
+}
+
+view FeatureCard(feature: Feature) {
+  live is_on = rehearsal.sale.board.is_on(feature)
+  live blockers = rehearsal.sale.board.blockers(feature, not @is_on)
+  live load_share = forecast.share_of_load(feature, rehearsal.sale.slowdowns())
+
+  <div
+    class="feature"
+    class.off={not @is_on}
+    data-feature={feature.name}
+    style.--column={place(feature).0 * 2 + 1}
+    style.--row={place(feature).1 + 1}
+  >
+    <input
+      type="checkbox"
+      role="switch"
+      id="switch-{feature.name}"
+      disabled={rehearsal.is_over}
+      checked={@is_on}
+      on.change={flip(feature, checked)}
+    />
+    <label for="switch-{feature.name}">{feature.label}</label>
+    <div class="marks">
+      if rehearsal.sale.pinned.has(feature) { <Pin feature={feature}/> }
+      if not @blockers.is_empty() {
+        reason = wording.refusal(feature, not @is_on, @blockers)
+        <span class="lock" role="img" aria-label={reason} data-tip={reason}>
+          <Icon name={icons.lock}/>
+        </span>
+      }
+    </div>
+    <small>
+      "{wording.per_mille(@load_share)} of load · {wording.per_mille(costs.share_of_sales(feature))} of sales"
+    </small>
+  </div>
+}
+
+view Pin(feature: Feature) {
+  <button
+    class="plain pin"
+    aria-label="Hand {feature.label} back to the console"
+    data-tip="You set this, so the console leaves it alone. Press to hand it back."
+    disabled={rehearsal.is_over}
+    on.click={_ = rehearsal.make(:hand_back(feature))}
+  >
+    <Icon name={icons.pin}/>
+  </button>
+}
+
+// A refused switch says why, and offers to make all the switches that it would take.
+action flip(feature: Feature, on: Bool) {
+  restart if running
+
+  if rehearsal.make(:switch(feature, on)) { return }
+  reason = wording.refusal(feature, on, rehearsal.sale.board.blockers(feature, on))
+  offer = "Switch {wording.on_or_off(on)} those too"
+  if await toasts.show_with_button(reason, offer, kind: :warning) {
+    for step in rehearsal.sale.board.steps_to(feature, on) { _ = rehearsal.make(:switch(step, on)) }
+  }
+}

@@ -1,0 +1,59 @@
+import test_tabs { BrowserTab, css }
+import ../helpers { figure, open_console, step }
+
+with test_tabs
+
+fn switched_off(tab: BrowserTab) -> List<Text> { tab.texts(css(".feature.off label")) }
+
+// Of a visit's 54,800, gift wrap is 6,000 * 0.633, and it wins 6 of each 633 orders.
+test "a sacrifice says what it's worth, and widens the gate" {
+  tab = open_console()
+  expect tab.texts(css("[data-feature=gift_wrap] small")) == ["7% of load · 1% of sales"]
+  expect tab.texts(css("[data-feature=reviews] small")) == ["3% of load · 7% of sales"]
+  tab.click("Gift wrap")
+  expect switched_off(tab) == ["Gift wrap"]
+  expect figure(tab, "Admitting")[0] == "948/min"
+  expect tab.count(css(".map > svg path")) == 7 and tab.count(css(".map path.lit")) == 6
+}
+
+test "a feature that others depend on stays on, and says which" {
+  tab = open_console()
+  tab.click("Reviews")
+  expect tab.is_checked("Reviews") and switched_off(tab).is_empty()
+  expect tab.has_text(css(".toast"), "Reviews must stay on for Review photos and Suggestions.")
+  tab.click("Switch off those too")
+  expect switched_off(tab)
+    == ["Reviews", "Review photos", "Review videos", "Suggestions", "Bundles"]
+
+  tab.click("Bundles")
+  expect not tab.is_checked("Bundles")
+  expect tab.has_text(css(".toast"), "Bundles can't run without Suggestions.")
+  tab.click("Switch on those too")
+  expect switched_off(tab) == ["Review photos", "Review videos"]
+}
+
+test "the console leaves a pinned feature alone until it's handed back" {
+  tab = open_console()
+  tab.click("Gift wrap")
+  tab.click("Gift wrap")
+  step(tab, 30)
+  expect switched_off(tab) == ["Review videos"] and not tab.is_checked("Review videos")
+  tab.click("Hand Gift wrap back to the console")
+  step(tab, 6)
+  expect switched_off(tab) == ["Review videos", "Gift wrap"]
+}
+
+test "the console switches nothing unless it may" {
+  tab = open_console()
+  tab.click("The console may switch them")
+  tab.click("Skip to the end")
+  expect switched_off(tab).is_empty() and tab.is_disabled("Reviews")
+}
+
+test "only the latest refusal's offer stands" {
+  tab = open_console()
+  tab.click("Reviews")
+  tab.click("Delivery dates")
+  tab.click("Switch off those too")
+  expect switched_off(tab) == ["Delivery dates", "Gift wrap"]
+}
