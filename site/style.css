@@ -43,3 +43,4 @@ main { display: grid; grid-template-columns: minmax(0, 1fr); gap: 0.75rem; }
 }
 .panel > header { display: flex; flex-wrap: wrap; align-items: center; justify-content: space-between; gap: 0.3rem 1rem; }
 .panel > header h2 { margin: 0; font: 600 1.1rem var(--font-heading); }
+.footnote { margin-top: auto; color: var(--muted-foreground); font-size: 0.76rem; }

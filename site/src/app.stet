@@ -5,6 +5,8 @@ import widgets/tooltips
 import ./views/feature_panel { FeaturePanel }
 import ./views/floor { Floor }
 import ./views/gate_panel { GatePanel }
+import ./views/ledger_panel { LedgerPanel }
+import ./views/slowdown_panel { SlowdownPanel }
 import ./views/top_bar { TopBar }
 import ./views/wave_chart { WaveChart }
 
@@ -19,6 +21,10 @@ view Page() {
       </div>
       <div class="band">
         <FeaturePanel/>
+        <SlowdownPanel/>
+      </div>
+      <div class="band">
+        <LedgerPanel/>
       </div>
     </main>
     <dialog.ConfirmDialog/>

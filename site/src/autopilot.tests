@@ -46,5 +46,5 @@ test "without the console's sacrifices, a slow bank makes payments fail" {
   play(edit helped, 90)
   play(edit alone, 90)
   expect switches(alone).is_empty()
-  expect helped.shop.failed == 0 and alone.shop.failed > 500
+  expect helped.shop.failed == 0 and alone.shop.failed == 492
 }

@@ -14,7 +14,9 @@ import ./shop { Activity, Shop }
 pub const slowdown_ticks = 3 * ticks_a_minute
 
 // What happened in one tick that has passed.
-pub data Sample { admitted: Int, prices: Costs, is_slowed: Bool, activity: Activity }
+pub data Sample { admitted: Int, board: Switchboard, slowdowns: List<Slowdown>, activity: Activity }
+
+pub fn Sample.prices(self) -> Costs { costs.of_shop(@board).slowed_by(@slowdowns) }
 
 pub type Sale {
   pub readonly night: Night,
@@ -86,9 +88,8 @@ pub fn Sale.step(edit self) {
   admitted = @allowance()
   @admit(admitted)
   @now += 1
-  prices = @prices()
-  activity = @shop.run(@now, prices)
-  @history.push(Sample { admitted, prices, is_slowed: not @slow_until.is_empty(), activity })
+  activity = @shop.run(@now, @prices())
+  @history.push(Sample { admitted, board: @board, slowdowns: @slowdowns(), activity })
   @update_line()
   @run_autopilot()
   @update_slowdowns()

@@ -4,7 +4,7 @@ import ./habits
 import ./line { Shopper }
 
 // A payment that has been tried for this many ticks times out, and that order is lost.
-pub const payment_timeout = 3
+pub const payment_timeout = 2
 
 // A shopper, and the tick at which they began to browse or to pay.
 pub data Visit { shopper: Shopper, since: Int }

@@ -27,11 +27,11 @@ test "those who don't want to buy leave without paying" {
   expect (shop.orders, shop.just_looked) == (2, 1)
 }
 
-test "a payment that can't get through fails on its third try" {
+test "a payment that can't get through fails on its second try" {
   var shop = shop_with(1)
   prices = Costs { page: 10, payment: 2 * capacity, buy_rate: 1000 }
-  for now in 1..=18 { expect shop.run(now, prices).failed == 0 }
-  expect shop.run(19, prices).failed == 1
+  for now in 1..=17 { expect shop.run(now, prices).failed == 0 }
+  expect shop.run(18, prices).failed == 1
   expect shop.orders == 0 and shop.is_empty()
 }
 

@@ -34,9 +34,9 @@ fn past_bars(sale: Sale) -> List<Bar> {
       slot: past_ticks - shown + index,
       tick,
       load: sample.activity.load,
-      pages: sample.prices.load(sample.activity.browsing, 0),
+      pages: sample.prices().load(sample.activity.browsing, 0),
       admitted: sample.admitted,
-      is_slowed: sample.is_slowed,
+      is_slowed: not sample.slowdowns.is_empty(),
     }
   })
 }

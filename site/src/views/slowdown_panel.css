@@ -1,0 +1,18 @@
+ul { flex: 1; display: grid; gap: 0.4rem; margin: 0; padding: 0; list-style: none; }
+
+/* An active slowdown's row drains as its time runs out. */
+li {
+  display: flex;
+  align-items: center;
+  gap: 0.7rem;
+  margin: 0;
+  padding: 0.4rem 0.65rem;
+  border: 1px solid var(--border);
+  border-radius: var(--radius);
+  background: linear-gradient(90deg, rgb(255 107 129 / 0.22) var(--left), transparent 0);
+}
+li.active { border-color: var(--rose); }
+li > div { flex: 1; display: grid; }
+span { font-weight: 400; }
+small { color: var(--muted-foreground); font-size: 0.76rem; }
+button { width: 4.2rem; }
