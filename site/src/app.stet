@@ -6,6 +6,7 @@ import ./views/feature_panel { FeaturePanel }
 import ./views/floor { Floor }
 import ./views/gate_panel { GatePanel }
 import ./views/ledger_panel { LedgerPanel }
+import ./views/log_panel { LogPanel }
 import ./views/slowdown_panel { SlowdownPanel }
 import ./views/top_bar { TopBar }
 import ./views/wave_chart { WaveChart }
@@ -25,6 +26,7 @@ view Page() {
       </div>
       <div class="band">
         <LedgerPanel/>
+        <LogPanel/>
       </div>
     </main>
     <dialog.ConfirmDialog/>

@@ -39,6 +39,12 @@ pub fn consider(batch: Int) { @considered = batch }
 
 pub fn make(move: Move) -> Bool { @sale.make(move, :engineer) }
 
+// The journal is given the number that really came in, which may be fewer than the batch.
+pub fn let_in(batch: u16) {
+  _ = make(:let_in(u16(min(Int(batch), @sale.line.waiting.size))))
+  @considered = 0
+}
+
 pub fn hold_or_release() { _ = make(:hold_gate(not @sale.is_held)) }
 
 pub fn set_speed(speed: Speed) { @speed = speed }

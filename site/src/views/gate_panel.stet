@@ -55,10 +55,7 @@ view BatchButton(batch: Batch) {
     on.focus={rehearsal.consider(batch.count)}
     on.pointerleave={rehearsal.consider(0)}
     on.blur={rehearsal.consider(0)}
-    on.click={
-      _ = rehearsal.make(:let_in(batch.count))
-      rehearsal.consider(0)
-    }
+    on.click={rehearsal.let_in(batch.count)}
   >
     {batch.label}
   </button>

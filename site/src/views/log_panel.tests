@@ -1,0 +1,31 @@
+import test_tabs { css }
+import ../helpers { open_console, step }
+
+with test_tabs
+
+test "the log says who did what, and leaves out what was refused" {
+  tab = open_console()
+  tab.click("Gremlins")
+  tab.type("Limit on projected load", "70")
+  tab.type("Limit on projected load", "85")
+  tab.click("Reviews")
+  step(tab, 2)
+  tab.click("Coupons")
+  tab.click("Coupons")
+  step(tab, 29)
+  expect tab.texts(css(".log time")) == ["20:05:10", "20:05:00", "20:00:20", "20:00:20", "20:00:00"]
+  expect tab.texts(css(".log span")) == [
+    "The console switched Review videos off.",
+    "Trouble: Cold cache.",
+    "You switched Coupons on.",
+    "You switched Coupons off.",
+    "You set the limit to 85%.",
+  ]
+}
+
+test "the log counts those who were really let in" {
+  tab = open_console()
+  tab.click("Let in 250")
+  tab.click("Let in Everyone")
+  expect tab.texts(css(".log span")) == ["You let in 6,750 by hand.", "You let in 250 by hand."]
+}
