@@ -21,7 +21,7 @@
   --muted-foreground: #aba7cf;
 }
 
-.console { max-width: 100rem; margin: auto; padding: 0 1rem 2rem; font-variant-numeric: tabular-nums; }
+.app { max-width: 100rem; margin: auto; padding: 0 1rem 2rem; font-variant-numeric: tabular-nums; }
 main { display: grid; grid-template-columns: minmax(0, 1fr); gap: 0.75rem; }
 
 /* A band is a wide panel with a narrow one beside it, or below it if there's no room. */
@@ -44,3 +44,7 @@ main { display: grid; grid-template-columns: minmax(0, 1fr); gap: 0.75rem; }
 .panel > header { display: flex; flex-wrap: wrap; align-items: center; justify-content: space-between; gap: 0.3rem 1rem; }
 .panel > header h2 { margin: 0; font: 600 1.1rem var(--font-heading); }
 .footnote { margin-top: auto; color: var(--muted-foreground); font-size: 0.76rem; }
+
+/* Tables take the color of their panel, and keep their rows close. */
+.panel table { --background: var(--card); --row-background: var(--card); }
+.panel table :is(th, td) { height: auto; padding-block: 0.35rem; }

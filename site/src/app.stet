@@ -12,7 +12,7 @@ import ./views/top_bar { TopBar }
 import ./views/wave_chart { WaveChart }
 
 view Page() {
-  <div class="console dark">
+  <div class="app dark">
     <TopBar/>
     <main>
       <Floor/>

@@ -1,6 +1,8 @@
 .autopilot { display: flex; align-items: center; gap: 0.5rem; color: var(--muted-foreground); font-size: 0.85rem; }
 
-.map { flex: 1; display: grid; gap: 0.4rem; }
+.body { flex: 1; display: flex; flex-wrap: wrap; gap: 0.8rem; }
+.body > :global(.storefront) { flex: 1 0 17rem; max-width: 26rem; }
+.map { flex: 99 1 44rem; display: grid; gap: 0.4rem; }
 .map > svg { display: none; }
 path { fill: none; stroke: var(--border); stroke-width: 2; stroke-dasharray: 3 3; vector-effect: non-scaling-stroke; }
 path.lit { stroke: var(--violet); stroke-dasharray: none; }
@@ -18,6 +20,7 @@ path.lit { stroke: var(--violet); stroke-dasharray: none; }
   transition: background 0.3s;
 }
 .feature.off { border-style: dashed; background: transparent; color: var(--muted-foreground); }
+.feature input { margin: 0; }
 .feature label { font-weight: 600; white-space: nowrap; cursor: pointer; }
 .feature small { grid-column: 1 / -1; color: var(--muted-foreground); font-size: 0.76rem; }
 
@@ -26,7 +29,7 @@ path.lit { stroke: var(--violet); stroke-dasharray: none; }
 .pin { display: grid; place-items: center; width: 1.5rem; height: 1.5rem; min-height: 0; padding: 0; color: var(--marigold); }
 
 @media (width >= 44rem) {
-  .map { grid-template: repeat(3, 1fr) / 1fr 2.2rem 1fr 2.2rem 1fr; column-gap: 0; }
+  .map { grid-template: repeat(3, 1fr) / 1fr 1.6rem 1fr 1.6rem 1fr; column-gap: 0; }
   .map > svg { display: block; grid-area: 1 / var(--column) / 4; width: 100%; height: 0; min-height: 100%; }
   .feature { grid-area: var(--row) / var(--column); }
 }

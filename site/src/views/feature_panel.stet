@@ -6,6 +6,7 @@ import ../features { Feature }
 import ../forecast
 import ../rehearsal
 import ../wording
+import ./storefront { Storefront }
 
 // A feature stands one column to the right of whatever it needs.
 table place(feature: Feature) -> (Int, Int) {
@@ -35,10 +36,13 @@ pub view FeaturePanel() {
         "The console may switch them"
       </label>
     </header>
-    <div class="map">
-      <Wires column={0}/>
-      <Wires column={1}/>
-      for feature in Feature.all { <FeatureCard feature={feature}/> }
+    <div class="body">
+      <div class="map">
+        <Wires column={0}/>
+        <Wires column={1}/>
+        for feature in Feature.all { <FeatureCard feature={feature}/> }
+      </div>
+      <Storefront/>
     </div>
   </section>
 }

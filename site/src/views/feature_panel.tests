@@ -57,3 +57,16 @@ test "only the latest refusal's offer stands" {
   tab.click("Switch off those too")
   expect switched_off(tab) == ["Delivery dates", "Gift wrap"]
 }
+
+test "shoppers stop seeing just the feature that's off" {
+  tab = open_console()
+  for (label, words) in [
+    ("Review videos", "12 videos"), ("Review photos", "86 photos"), ("Bundles", "Three for $30"),
+    ("Suggestions", "You may like"), ("Reviews", "2,318 reviews"), ("Gift wrap", "Wrap it"),
+    ("Delivery dates", "Arrives Friday"), ("Live stock", "Only 14 left"), ("Coupons", "Add a code"),
+  ] {
+    expect tab.has_text(css(".storefront"), words)
+    tab.click(label)
+    expect not tab.has_text(css(".storefront"), words)
+  }
+}

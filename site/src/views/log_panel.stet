@@ -44,7 +44,7 @@ fn without_slider_steps(journal: [Entry]) -> List<Entry> {
 }
 
 fn describe(entry: Entry) -> Text {
-  who = if entry.actor == Actor.console { "The console" } else { "You" }
+  who = if entry.actor == Actor.console { "Console" } else { "You" }
   match entry.move {
     :hold_gate(true) => "You held the gate."
     :hold_gate(false) => "You released the gate."

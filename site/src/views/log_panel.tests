@@ -15,7 +15,7 @@ test "the log says who did what, and leaves out what was refused" {
   step(tab, 29)
   expect tab.texts(css(".log time")) == ["20:05:10", "20:05:00", "20:00:20", "20:00:20", "20:00:00"]
   expect tab.texts(css(".log span")) == [
-    "The console switched Review videos off.",
+    "Console switched Review videos off.",
     "Trouble: Cold cache.",
     "You switched Coupons on.",
     "You switched Coupons off.",
