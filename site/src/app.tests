@@ -59,3 +59,18 @@ test "starting over asks first, unless the sale is over" {
   tab.click("Start over")
   expect figure(tab, "Waiting")[0] == "7,000"
 }
+
+test "going back a minute undoes that minute's moves, and keeps the earlier ones" {
+  tab = open_console()
+  tab.click("Coupons")
+  step(tab, 3)
+  before = tab.screen()
+  step(tab, 2)
+  tab.click("Let in Everyone")
+  tab.click("Inject Slow bank")
+  step(tab, 4)
+  tab.click("Go back a minute")
+  expect tab.screen() == before
+  tab.click("Go back a minute")
+  expect time_shown(tab) == "20:00:00" and tab.is_disabled("Go back a minute")
+}

@@ -1,8 +1,9 @@
 // The page's state: the sale that's being rehearsed, and the clock that plays it.
-import ./clock { tick_seconds }
+import ./clock { tick_seconds, ticks_a_minute }
 import ./moves { Move }
 import ./nights { Night }
-import ./sale { Sale }
+import ./replay
+import ./sale { Sale, the_end }
 
 pub table Speed | times: Int {
   slow          | 10
@@ -58,8 +59,14 @@ pub fn step_once() {
   settle()
 }
 
+// Moves that were made in the last minute are forgotten, so that others can be tried.
+pub fn rewind() {
+  @sale = replay.rewound(@sale, max(@sale.now - ticks_a_minute, 0))
+  settle()
+}
+
 pub fn skip_to_end() {
-  while not @sale.is_over() { @sale.step() }
+  @sale.run_until(the_end)
   settle()
 }
 

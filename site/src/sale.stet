@@ -13,6 +13,8 @@ import ./shop { Activity, Shop }
 
 pub const slowdown_ticks = 3 * ticks_a_minute
 
+pub const the_end = Int.max_value()
+
 // What happened in one tick that has passed.
 pub data Sample { admitted: Int, board: Switchboard, slowdowns: List<Slowdown>, activity: Activity }
 
@@ -93,6 +95,11 @@ pub fn Sale.step(edit self) {
   @update_line()
   @run_autopilot()
   @update_slowdowns()
+}
+
+// Plays on to this tick, or to the end of the sale if that comes first.
+pub fn Sale.run_until(edit self, tick: Int) {
+  while @now < tick and not @is_over() { @step() }
 }
 
 fn Sale.admit(edit self, count: Size) { @shop.enter(@line.admit(count), @now) }

@@ -49,6 +49,12 @@ view Transport() {
       disabled={not rehearsal.has_started}
       on.press={ask_to_start_over()}
     />
+    <Tool
+      label="Go back a minute"
+      icon={icons.rewind}
+      disabled={rehearsal.sale.now == 0}
+      on.press={rehearsal.rewind()}
+    />
     <button class="play" disabled={rehearsal.is_over} on.click={rehearsal.play_or_pause()}>
       if rehearsal.is_running {
         <Icon name={icons.pause}/>"Pause"

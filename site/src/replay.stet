@@ -1,0 +1,52 @@
+// Plays a night again with the same crowd and different moves, to find what each was worth.
+import ./clock { closing_tick }
+import ./features { Feature }
+import ./moves { Entry, Move }
+import ./nights { Night }
+import ./sale { Sale, the_end }
+
+// Plays the night up to a tick, making each move on its way. A move may well be refused this time.
+fn play(night: Night, entries: [Entry], until: Int) -> Sale {
+  var sale = Sale(night)
+  for entry in entries {
+    if entry.tick > until { break }
+    sale.run_until(entry.tick)
+    _ = sale.make(entry.move, entry.actor)
+  }
+
+  sale.run_until(until)
+  sale
+}
+
+fn by_engineer(tick: Int, move: Move) -> Entry { Entry { tick, actor: :engineer, move } }
+
+// The sale as it stood at an earlier tick. The console and the night repeat their own moves.
+pub fn rewound(sale: Sale, tick: Int) -> Sale {
+  play(sale.night, sale.journal.filter(entry => entry.actor == :engineer), tick)
+}
+
+// The same night with one feature never switched off. Every other switch is tried just when it was
+// made, so that the console can't make up for this feature by giving up another.
+pub fn keeping(sale: Sale, kept: Feature) -> Sale {
+  repeated = sale.journal.filter(entry => match entry.move {
+    :switch(feature, _) => feature != kept
+    :use_autopilot(_) => false
+    else => entry.actor != :fate
+  })
+
+  play(sale.night, [by_engineer(0, :use_autopilot(false))] + repeated, the_end)
+}
+
+// A fair rival has to face the slowdowns that the engineer injected, for just as long.
+fn injections(sale: Sale) -> List<Entry> {
+  sale.journal.filter(entry => entry.actor == :engineer and entry.move is :slow(_, _))
+}
+
+pub fn hands_off(sale: Sale) -> Sale { play(sale.night, injections(sale), the_end) }
+
+// Having no waiting room is the same as letting everyone in by hand as they arrive.
+pub fn without_gate(sale: Sale) -> Sale {
+  open_doors = List.filled_by(closing_tick, tick => by_engineer(tick, :let_in(u16.max_value())))
+  entries = [by_engineer(0, :use_autopilot(false))] + open_doors + injections(sale)
+  play(sale.night, entries.sorted_by(entry => entry.tick), the_end)
+}
