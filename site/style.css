@@ -4,13 +4,15 @@
 
 /* A sale night is always dark: an indigo sky, with marigold for whatever is being paid for. */
 :root {
-  color-scheme: dark;
   --font-size: 14px;
   --font-heading: "Iowan Old Style", "Palatino Linotype", Palatino, Georgia, serif;
   --marigold: #ffb83d;
   --teal: #4fd1c5;
   --violet: #8f88e8;
   --rose: #ff6b81;
+}
+
+:root:has(.dark), .dark {
   --background: #0d0b20;
   --card: #16142f;
   --popover: #1c1939;

@@ -2,6 +2,9 @@
 import widgets/dialog
 import widgets/toasts
 import widgets/tooltips
+import ./ledger
+import ./rehearsal
+import ./views/debrief { Debrief }
 import ./views/feature_panel { FeaturePanel }
 import ./views/floor { Floor }
 import ./views/gate_panel { GatePanel }
@@ -16,21 +19,16 @@ view Page() {
     <TopBar/>
     <main>
       <Floor/>
-      <div class="band">
-        <WaveChart/>
-        <GatePanel/>
-      </div>
-      <div class="band">
-        <FeaturePanel/>
-        <SlowdownPanel/>
-      </div>
-      <div class="band">
-        <LedgerPanel/>
-        <LogPanel/>
-      </div>
+      if rehearsal.is_over { <Debrief/> } else { <Controls/> }
     </main>
     <dialog.ConfirmDialog/>
     <toasts.ToastList/>
     <tooltips.Tooltips/>
   </div>
+}
+
+view Controls() {
+  <div class="band"><WaveChart/><GatePanel/></div>
+  <div class="band"><FeaturePanel/><SlowdownPanel/></div>
+  <div class="band"><LedgerPanel savings={ledger.savings(rehearsal.sale.history)}/><LogPanel/></div>
 }

@@ -8,7 +8,17 @@ import ./sale { Sample }
 // `load_saved` is the average while it was off, in thousandths of capacity. `room_made` is that
 // work in all, counted in whole visits. `put_off` is how many would be expected to have bought if
 // it had been running.
-pub data Saving { feature: Feature, ticks_off: Int, load_saved: Int, room_made: Int, put_off: Int }
+pub data Saving {
+  feature: Feature,
+  ticks_off: Int,
+  load_saved: Int,
+  room_made: Int,
+  put_off: Int,
+  // Only a replay can fill these in.
+  orders_saved: Int? = none,
+  failures_avoided: Int? = none,
+}
+
 pub Saving is fields.Fields
 
 pub fn savings(history: [Sample]) -> List<Saving> {

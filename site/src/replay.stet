@@ -25,11 +25,11 @@ pub fn rewound(sale: Sale, tick: Int) -> Sale {
   play(sale.night, sale.journal.filter(entry => entry.actor == :engineer), tick)
 }
 
-// The same night with one feature never switched off. Every other switch is tried just when it was
-// made, so that the console can't make up for this feature by giving up another.
-pub fn keeping(sale: Sale, kept: Feature) -> Sale {
+// The same night with these features never switched off. Every other switch is tried just when it
+// was made, so that the console can't make up for them by giving up another.
+pub fn keeping(sale: Sale, kept: [Feature]) -> Sale {
   repeated = sale.journal.filter(entry => match entry.move {
-    :switch(feature, _) => feature != kept
+    :switch(feature, _) => not kept.has(feature)
     :use_autopilot(_) => false
     else => entry.actor != :fate
   })

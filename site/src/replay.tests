@@ -23,7 +23,7 @@ test "keeping a feature that was never off changes nothing" {
   var sale = played(:gremlins, [(:let_in(900), 9), (:slow(:bank, true), 12), (:set_limit(95), 3)])
   _ = sale.make(:switch(:coupons, true), :engineer)
   sale.run_until(the_end)
-  expect keeping(sale, :coupons).history == sale.history
+  expect keeping(sale, [:coupons]).history == sale.history
 }
 
 test "keeping a feature keeps what it needs, and no other" {
@@ -34,7 +34,7 @@ test "keeping a feature keeps what it needs, and no other" {
   }
 
   sale.run_until(the_end)
-  for sample in keeping(sale, :videos).history {
+  for sample in keeping(sale, [:videos]).history {
     expect Feature.all.filter(feature => not sample.board.is_on(feature)) == [:coupons]
   }
 }

@@ -59,7 +59,9 @@ pub fn Sale.projection(self) -> List<Int> { forecast.project(@shop, @now, @price
 
 pub fn Sale.limit_load(self) -> Int { costs.from_percent(@limit) }
 
-pub fn Sale.latest_load(self) -> Int { @history.last()?.activity.load else 0 }
+pub fn Sale.latest_load(self) -> Int {
+  if @is_over() { 0 } else { @history.last()?.activity.load else 0 }
+}
 
 pub fn Sale.longest_wait(self) -> Int { @line.longest_wait(@now) }
 

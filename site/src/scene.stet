@@ -1,4 +1,5 @@
 // Where each dot of the floor's picture goes. Both x and y run from 0 to 1.
+import ./clock { closing_tick }
 import ./habits
 import ./line { Shopper }
 import ./sale { Sale }
@@ -106,7 +107,10 @@ fn releases_of(sale: Sale, batch: Int, count: fn(Activity) -> Int) -> List<Relea
 fn lantern(release: Release, time: F64) -> Dot {
   flown = (time - release.time) / flight_ticks
   sway = (time * 0.3 + F64(release.number)).sin() * 0.012
-  x = 0.81 + 0.18 * scatter(release.number, 12.9898)
+
+  // Once the doors have closed, the lanterns drift out over the emptying floor.
+  left_edge = blend(0.81, 0.01, (time - F64(closing_tick)) / 28.0)
+  x = left_edge + (0.99 - left_edge) * scatter(release.number, 12.9898)
   y = 0.08 + 0.7 * scatter(release.number, 78.233) + sway
   Dot {
     x: blend(checkout_x + 0.02, x, flown * 1.4),

@@ -29,7 +29,6 @@ pub view FeaturePanel() {
         <input
           type="checkbox"
           role="switch"
-          disabled={rehearsal.is_over}
           checked={rehearsal.sale.has_autopilot}
           on.change={_ = rehearsal.make(:use_autopilot(checked))}
         />
@@ -83,7 +82,6 @@ view FeatureCard(feature: Feature) {
       type="checkbox"
       role="switch"
       id="switch-{feature.name}"
-      disabled={rehearsal.is_over}
       checked={@is_on}
       on.change={flip(feature, checked)}
     />
@@ -108,7 +106,6 @@ view Pin(feature: Feature) {
     class="plain pin"
     aria-label="Hand {feature.label} back to the console"
     data-tip="You set this, so the console leaves it alone. Press to hand it back."
-    disabled={rehearsal.is_over}
     on.click={_ = rehearsal.make(:hand_back(feature))}
   >
     <Icon name={icons.pin}/>

@@ -47,7 +47,7 @@ test "the console switches nothing unless it may" {
   tab = open_console()
   tab.click("The console may switch them")
   tab.click("Skip to the end")
-  expect switched_off(tab).is_empty() and tab.is_disabled("Reviews")
+  expect tab.is_visible("No feature has been off.") and not tab.is_visible("Reviews")
 }
 
 test "only the latest refusal's offer stands" {

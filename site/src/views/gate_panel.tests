@@ -1,4 +1,4 @@
-import test_tabs { BrowserTab, css }
+import test_tabs { BrowserTab, css, wait }
 import ../helpers { figure, open_console, step }
 
 with test_tabs
@@ -47,7 +47,12 @@ test "there's nobody to let in twice, or after closing" {
   tab = open_console()
   tab.click("Let in Everyone")
   expect figure(tab, "Browsing")[0] == "7,000" and tab.is_disabled("Let in 250")
-  tab.click("Skip to the end")
+  step(tab, 1)
+  expect not tab.is_disabled("Let in 250")
+  tab.type("Limit on projected load", "50")
+  tab.click("60×")
+  tab.click("Play")
+  wait(31s)
   expect verdict_shown(tab)[0] == "Closed for the night"
   expect tab.is_disabled("Let in 250") and tab.is_disabled("Hold the gate")
 }

@@ -7,7 +7,7 @@ with test_tabs
 // without them costs about 52,200, so eight ticks make room for 19.
 test "the table shows what a feature saved, and keeps it once the feature is back" {
   tab = open_console()
-  expect tab.is_visible("No feature has been off yet.")
+  expect tab.is_visible("No feature has been off.")
   tab.click("Hold the gate")
   tab.click("Let in 1,000")
   tab.click("Review videos")

@@ -41,7 +41,6 @@ view SlowdownRow(slowdown: Slowdown) {
     <button
       class="small"
       aria-label="{@verb} {slowdown.label}"
-      disabled={rehearsal.is_over}
       on.click={_ = rehearsal.make(:slow(slowdown, not @is_active))}
     >
       {@verb}

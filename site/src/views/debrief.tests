@@ -1,0 +1,75 @@
+import test_tabs { BrowserTab, css, wait }
+import ../helpers { open_console, time_shown }
+import ../sale { Sale }
+
+with test_tabs
+
+fn finish(tab: BrowserTab) {
+  tab.click("Skip to the end")
+  wait(1s)
+}
+
+fn number(text: Str) -> Int { text.replace(",", "").to_int() else panic("not a number") }
+
+test "a night with no moves ties with the console, and accounts for everyone" {
+  tab = open_console()
+  finish(tab)
+  expect tab.texts(css("hgroup > *"))
+    == ["18,193 orders completed", "That's just what the console gets on its own. Can you beat it?"]
+  expect tab.is_visible("Where all 34,360 went")
+  endings = tab.texts(css(".endings dd")).map(text => number(text))
+  expect endings == [18_193, 34_360 - 18_193 - 3043 - 35, 0, 3043, 35]
+  expect tab.attribute(css("[data-ending=ordered]"), "style") == "--share: 52%;"
+}
+
+test "the three nights side by side are the three that the rules give" {
+  tab = open_console()
+  tab.click("Hold the gate")
+  finish(tab)
+  open = replay.without_gate(Sale(:lanterns))
+  expect tab.texts(css(".run p")) == [
+    "0 ordered",
+    "0 failed",
+    "18,193 ordered",
+    "0 failed",
+    "{open.shop.orders.with_commas()} ordered",
+    "{open.shop.failed.with_commas()} failed",
+  ]
+  expect tab.is_visible("That's 18,193 fewer than the console gets on its own.")
+  expect tab.attribute(css(".run:first-child .load"), "d") == "M0 200{"V200h1".repeat(180)}V200Z"
+}
+
+expect area([30, 120, 999], 100) == "M0 200V170h1V100h1V100h1V200Z"
+
+// Of the first 1,000 tickets, 69 buy only with a coupon, where the odds say 70.
+test "a sacrifice that made room that nobody used is shown as a loss" {
+  tab = open_console()
+  tab.click("Hold the gate")
+  tab.click("Let in 1,000")
+  tab.click("Coupons")
+  finish(tab)
+  expect tab.texts(css(".savings tbody :is(td, th)"))[4..] == ["70", "0", "−69"]
+}
+
+test "giving up the minor features from the start beats the console" {
+  tab = open_console()
+  for label in ["Review videos", "Review photos", "Gift wrap", "Bundles"] { tab.click(label) }
+  finish(tab)
+  expect tab.is_visible("That's 565 more than the console gets on its own.")
+  expect tab.texts(css(".savings tbody tr:last-child :is(td, th)"))[0] == "Gift wrap"
+  expect tab.count(css(".savings tbody tr:last-child strong .success")) == 1
+  expect not tab.has_text(css(".savings"), "…")
+}
+
+test "leaving in the middle of the replays leaves nothing of them behind" {
+  tab = open_console()
+  tab.click("Skip to the end")
+  wait(50ms)
+  expect tab.has_text(css(".savings"), "…")
+  tab.click("Rehearse again")
+  wait(1s)
+  expect time_shown(tab) == "20:00:00" and tab.is_visible("No feature has been off.")
+  tab.click("Gremlins")
+  finish(tab)
+  expect tab.texts(css(".run strong"))[..2] == ["14,496", "14,496"]
+}
