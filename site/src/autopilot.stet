@@ -9,9 +9,6 @@ import ./sale { Sale }
 pub const long_wait = 5 * ticks_a_minute
 const short_wait = ticks_a_minute
 
-// A feature comes back only if that leaves a margin, so that it isn't switched off again at once.
-const safe_load = costs.from_percent(92)
-
 pub data Choice { feature: Feature, on: Bool }
 
 // A long line is worth only the features that few shoppers would miss. An overload is worth any.
@@ -54,7 +51,10 @@ fn restore(sale: Sale) -> Choice? {
   Choice { feature: try candidates.max_by(feature => feature.appeal), on: true }
 }
 
+// While there's a line, the gate keeps the projection near the limit. So a feature may come back a
+// little over it, which shuts the gate for a moment, but not so far that it's given up again.
 fn has_room_for(sale: Sale, feature: Feature) -> Bool {
+  safe_load = costs.from_percent(min(sale.limit + 7, 99))
   var board = sale.board
   _ = board.switch(feature, true)
   forecast.peak(forecast.project(sale.shop, sale.now, costs.of_shop(board))).load <= safe_load

@@ -48,3 +48,11 @@ test "without the console's sacrifices, a slow bank makes payments fail" {
   expect switches(alone).is_empty()
   expect helped.shop.failed == 0 and alone.shop.failed == 492
 }
+
+test "major features come back under a high limit too, though the line is still long" {
+  var sale = Sale(:lanterns)
+  _ = sale.make(:set_limit(95), :engineer)
+  play(edit sale, 120)
+  expect sale.longest_wait() > short_wait
+  expect [Feature.reviews, :coupons, :stock].all(feature => sale.board.is_on(feature))
+}
