@@ -3,7 +3,7 @@ import ./line { Line }
 const prices = Costs { page: 800, payment: 64_000, buy_rate: 600 }
 
 fn let_in(edit line: Line, edit shop: Shop, count: Size, now: Int) {
-  for _ in 0..count { line.join(now) }
+  for _ in 0..count { line.join(now, now + 99) }
   shop.enter(line.admit(count), now)
 }
 

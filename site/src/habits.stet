@@ -1,7 +1,6 @@
 // How simulated shoppers behave. Each habit follows from the shopper's ticket, so a night can be
 // played again with the very same crowd. The console only knows the odds, and never one
 // shopper's habits.
-import ./line { Shopper }
 
 // Of a thousand shoppers, how many finish browsing after each number of ticks. Nobody takes less
 // than a minute and a half, and three minutes is the most common.
@@ -19,12 +18,12 @@ const browse_ticks_by_draw = List.filled_by(1000, draw => staying.count(left => 
 
 // Returns a number from 0 to 999. Stepping round a circle by an awkward stride spreads neighbors
 // evenly, so that a difference between two runs comes from the engineer and not from luck.
-fn draw(shopper: Shopper, stride: Int) -> Int { (shopper.ticket * stride).floor_mod(100_000) / 100 }
+fn draw(ticket: Int, stride: Int) -> Int { (ticket * stride).floor_mod(100_000) / 100 }
 
-pub fn browse_ticks(shopper: Shopper) -> Int { browse_ticks_by_draw[draw(shopper, 61_803)] }
+pub fn browse_ticks(ticket: Int) -> Int { browse_ticks_by_draw[draw(ticket, 61_803)] }
 
 // `buy_rate` is how many shoppers in a thousand go on to pay.
-pub fn wants_to_buy(shopper: Shopper, buy_rate: Int) -> Bool { draw(shopper, 41_421) < buy_rate }
+pub fn wants_to_buy(ticket: Int, buy_rate: Int) -> Bool { draw(ticket, 41_421) < buy_rate }
 
 // A shopper waits from 6 to 26 minutes before giving up.
-pub fn patience(shopper: Shopper) -> Int { 36 + draw(shopper, 73_207) * 120 / 1000 }
+pub fn patience(ticket: Int) -> Int { 36 + draw(ticket, 73_207) * 120 / 1000 }

@@ -2,7 +2,11 @@
 
 // Tickets count up from 1 in the order of joining. Other files can't make a Shopper, so the only
 // way into the shop is through a Line.
-pub type Shopper { pub readonly ticket: Int, pub readonly joined_at: Int }
+pub type Shopper {
+  pub readonly ticket: Int,
+  pub readonly joined_at: Int,
+  pub readonly gives_up_at: Int,
+}
 
 pub type Line {
   pub readonly waiting: List<Shopper>,
@@ -27,12 +31,12 @@ pub fn Line.new() -> Line {
 }
 
 // Adds a shopper to the back of the line.
-pub fn Line.join(edit self, now: Int) {
-  claim @waiting == old @waiting + [Shopper { ticket: @joined, joined_at: now }]
+pub fn Line.join(edit self, now: Int, gives_up_at: Int) {
+  claim @waiting == old @waiting + [Shopper { ticket: @joined, joined_at: now, gives_up_at }]
   claim @joined == old @joined + 1 and @admitted == old @admitted
 
   @joined += 1
-  @waiting.push(Shopper { ticket: @joined, joined_at: now })
+  @waiting.push(Shopper { ticket: @joined, joined_at: now, gives_up_at })
 }
 
 // Takes this many shoppers from the front of the line, or all of them if there are fewer.
@@ -54,11 +58,12 @@ pub fn Line.admit(edit self, count: Size) -> List<Shopper> {
 }
 
 // Lets go of those who won't wait any longer. The others keep their order.
-pub fn Line.drop_impatient(edit self, gives_up: fn(Shopper) -> Bool) {
+pub fn Line.drop_impatient(edit self, now: Int) {
+  claim @waiting == old @waiting.filter(shopper => now < shopper.gives_up_at)
   claim @admitted == old @admitted and @last_ticket == old @last_ticket
 
   before = @waiting.size
-  @waiting.retain(shopper => not gives_up(shopper))
+  @waiting.retain(shopper => now < shopper.gives_up_at)
   @gave_up += before - @waiting.size
 }
 

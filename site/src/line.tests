@@ -2,10 +2,10 @@ fn tickets(shoppers: [Shopper]) -> List<Int> { shoppers.map(shopper => shopper.t
 
 test "shoppers get in by the order they joined, skipping only those who left" {
   var line = Line()
-  for now in [0, 0, 1, 1, 2] { line.join(now) }
+  for (now, gives_up_at) in [(0, 9), (0, 4), (1, 3), (1, 9), (2, 9)] { line.join(now, gives_up_at) }
   expect tickets(line.admit(1)) == [1]
-  line.drop_impatient(shopper => shopper.ticket == 3)
-  line.join(3)
+  line.drop_impatient(3)
+  line.join(3, 9)
   expect line.longest_wait(7) == 7
   expect tickets(line.admit(2)) == [2, 4]
   expect line.longest_wait(7) == 5

@@ -16,7 +16,8 @@ pub fn outcome(sale: Sale) -> Outcome {
 // its feature was kept on. It couldn't have been kept without what it needs, so both nights keep
 // those.
 pub fn appraise(sale: Sale, saving: Saving) -> Saving {
-  given_up = replay.keeping(sale, saving.feature.needs()).shop
+  needs = saving.feature.needs()
+  given_up = if needs.is_empty() { sale.shop } else { replay.keeping(sale, needs).shop }
   kept = replay.keeping(sale, [saving.feature]).shop
   Saving {
     ..saving,

@@ -110,9 +110,8 @@ fn Sale.update_line(edit self) {
   claim @line.admitted == old @line.admitted
 
   if not @are_doors_open() { return }
-  now = @now
-  @line.drop_impatient(shopper => now - shopper.joined_at >= habits.patience(shopper))
-  for _ in 0..@night.arrivals(now) { @line.join(now) }
+  @line.drop_impatient(@now)
+  for _ in 0..@night.arrivals(@now) { @line.join(@now, @now + habits.patience(@line.joined + 1)) }
 }
 
 fn Sale.run_autopilot(edit self) {

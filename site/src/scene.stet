@@ -1,6 +1,5 @@
 // Where each dot of the floor's picture goes. Both x and y run from 0 to 1.
 import ./clock { closing_tick }
-import ./habits
 import ./line { Shopper }
 import ./sale { Sale }
 import ./shop { Activity, Visit }
@@ -63,7 +62,7 @@ fn waiting_dots(sale: Sale, progress: F64) -> List<Dot> {
     if not is_drawn(shopper) { continue }
     back = (F64(place) + still_to_shuffle) / longest_line_shown
     if back > 1.0 { break }
-    warmth = F64(sale.now - shopper.joined_at) / F64(habits.patience(shopper))
+    warmth = F64(sale.now - shopper.joined_at) / F64(shopper.gives_up_at - shopper.joined_at)
     dots.push(Dot { x: gate_x * (1.0 - back.pow(0.8)), y: lane(shopper, back * 7.0), warmth })
   }
 
@@ -76,7 +75,7 @@ fn browsing_dot(visit: Visit, time: F64) -> Dot? {
 
   // Those admitted in one tick come through the gate one after another.
   delay = scatter(visit.shopper.ticket, 78.233)
-  duration = F64(habits.browse_ticks(visit.shopper) - 1) - delay
+  duration = F64(visit.until - visit.since - 1) - delay
   way = ((time - F64(visit.since) - delay) / duration).clamp(0.0, 1.0)
   y = lane(visit.shopper, min(way, 1.0 - way * 0.96) * 6.0)
   Dot { x: gate_x + (checkout_x - gate_x) * way, y, warmth: way }

@@ -3,11 +3,12 @@ import ./costs { Costs, capacity }
 import ./habits
 import ./line { Shopper }
 
-// A payment that has been tried for this many ticks times out, and that order is lost.
-pub const payment_timeout = 2
+// A payment is tried once a tick. If it hasn't got through after this many tries, the order is
+// lost.
+const payment_tries = 2
 
-// A shopper, and the tick at which they began to browse or to pay.
-pub data Visit { shopper: Shopper, since: Int }
+// A shopper's spell of browsing or of paying: the tick it began at, and the one it must end at.
+pub data Visit { shopper: Shopper, since: Int, until: Int }
 
 // What happened in one tick. `paying` counts those who were already stuck there too.
 pub data Activity {
@@ -37,7 +38,12 @@ pub fn Shop.is_empty(self) -> Bool { @browsing.is_empty() and @paying.is_empty()
 pub fn Shop.enter(edit self, shoppers: [Shopper], now: Int) {
   claim @entered == old @entered + shoppers.size
 
-  @browsing.append(shoppers.map(shopper => Visit { shopper, since: now }))
+  @browsing.append(shoppers.map(shopper => Visit {
+    shopper,
+    since: now,
+    until: now + habits.browse_ticks(shopper.ticket),
+  }))
+
   @entered += shoppers.size
 }
 
@@ -66,10 +72,10 @@ fn Shop.finish_browsing(edit self, now: Int, buy_rate: Int) -> Int {
     invariant still_browsing.size + @paying.size + @just_looked
       == index + old @paying.size + old @just_looked
 
-    if now - visit.since < habits.browse_ticks(visit.shopper) {
+    if now < visit.until {
       still_browsing.push(visit)
-    } else if habits.wants_to_buy(visit.shopper, buy_rate) {
-      @paying.push(Visit { ..visit, since: now })
+    } else if habits.wants_to_buy(visit.shopper.ticket, buy_rate) {
+      @paying.push(Visit { ..visit, since: now, until: now + payment_tries - 1 })
     } else {
       @just_looked += 1
     }
@@ -88,7 +94,7 @@ fn Shop.take_payments(edit self, count: Int) -> Int {
 
 fn Shop.time_out_payments(edit self, now: Int) -> Int {
   before = @paying.size
-  @paying.retain(visit => now - visit.since + 1 < payment_timeout)
+  @paying.retain(visit => now < visit.until)
   @failed += before - @paying.size
   before - @paying.size
 }

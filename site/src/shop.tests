@@ -3,7 +3,7 @@ import ./line { Line }
 // The first three tickets browse for 17, 22 and 14 ticks.
 fn shop_with(count: Size) -> Shop {
   var line = Line(), shop = Shop()
-  for _ in 0..count { line.join(0) }
+  for _ in 0..count { line.join(0, 99) }
   shop.enter(line.admit(count), 0)
   shop
 }
