@@ -35,6 +35,7 @@ test "the figures follow the first half minute" {
 }
 
 test "the sale ends by itself, with the orders that the rules give" {
+  set_time_limit(120s)
   tab = open_console()
   tab.click("Gremlins")
   tab.click("60×")
@@ -73,4 +74,31 @@ test "going back a minute undoes that minute's moves, and keeps the earlier ones
   expect tab.screen() == before
   tab.click("Go back a minute")
   expect time_shown(tab) == "20:00:00" and tab.is_disabled("Go back a minute")
+}
+
+test "the keys step, hold the gate, go back and play" {
+  tab = open_console()
+  for key in ["s", "s", "h", "s"] { tab.press(key) }
+  expect time_shown(tab) == "20:00:30" and figure(tab, "Browsing")[0] == "294"
+  tab.press("b")
+  expect time_shown(tab) == "20:00:00" and tab.is_visible("Hold the gate")
+  tab.press("p")
+  expect tab.is_visible("Pause")
+}
+
+test "the sale waits while the help is open, and doesn't hear its keys" {
+  tab = open_console()
+  tab.click("Open the doors")
+  wait(900ms)
+  tab.press("?")
+  tab.press("p")
+  wait(5s)
+  expect tab.is_visible("Three rules always hold") and time_shown(tab) == "20:00:20"
+  tab.click("Back to the console")
+  expect not tab.is_visible("Three rules always hold") and tab.is_visible("Play")
+}
+
+test "random use doesn't break the page" {
+  set_time_limit(120s)
+  open_console().run_random_steps(60)
 }

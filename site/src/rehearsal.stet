@@ -46,7 +46,9 @@ pub fn let_in(batch: u16) {
   @considered = 0
 }
 
-pub fn hold_or_release() { _ = make(:hold_gate(not @sale.is_held)) }
+pub fn hold_or_release() {
+  if @sale.are_doors_open() { _ = make(:hold_gate(not @sale.is_held)) }
+}
 
 pub fn set_speed(speed: Speed) { @speed = speed }
 

@@ -2,6 +2,7 @@
 import icons { Icon }
 import widgets/dialog
 import ../clock
+import ../commands
 import ../rehearsal { Speed }
 
 pub view TopBar() {
@@ -9,6 +10,7 @@ pub view TopBar() {
     <div class="title">
       <Icon name={icons.flame}/>
       <h1>"Festival Sale " <span>"Waiting Room"</span></h1>
+      <Tool label="How it works" icon={icons.info} on.press={commands.open_help()}/>
     </div>
     <SaleClock/>
     <Transport/>

@@ -1,0 +1,4 @@
+.help { width: min(38rem, 100% - 2rem); max-width: none; }
+h2 { outline: none; }
+h3 { font-size: 1.05rem; }
+.help > * { margin-block: 0 0.7rem; }
