@@ -102,3 +102,16 @@ test "random use doesn't break the page" {
   set_time_limit(120s)
   open_console().run_random_steps(60)
 }
+
+test "each night keeps its best result, through a worse one and a reload" {
+  tab = open_console()
+  expect tab.count(css(".best")) == 0
+  tab.click("Gremlins")
+  tab.click("Skip to the end")
+  tab.click("Rehearse again")
+  tab.click("Hold the gate")
+  tab.click("Skip to the end")
+  tab.reload()
+  expect tab.texts(css("label:has(.best) strong")) == ["Gremlins"]
+  expect tab.texts(css(".best")) == ["Best 14,496"]
+}

@@ -30,6 +30,8 @@ dd { margin: 0; }
 .briefing label { display: flex; align-items: start; gap: 0.5rem; padding: 0.5rem 0.6rem; border: 1px solid var(--border); border-radius: var(--radius); cursor: pointer; }
 .briefing label:has(:checked) { border-color: var(--marigold); background: rgb(255 184 61 / 0.08); }
 .briefing small { display: block; color: var(--muted-foreground); font-size: 0.76rem; font-weight: 400; line-height: 1.3; }
+.briefing label > span { flex: 1; }
+.best { float: right; color: var(--marigold); font-size: 0.76rem; }
 .briefing button { height: auto; padding-inline: 1.1rem; font-size: 1rem; }
 
 @media (width < 78rem) {

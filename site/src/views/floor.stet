@@ -3,6 +3,7 @@ import icons { Icon }
 import ../clock
 import ../costs
 import ../nights { Night }
+import ../records
 import ../rehearsal
 import ../scene
 import ./floor_picture { FloorPicture }
@@ -90,7 +91,13 @@ view Briefing() {
             checked={rehearsal.sale.night == night}
             on.change={rehearsal.choose_night(night)}
           />
-          <span><strong>{night.title}</strong><small>{night.story}</small></span>
+          <span>
+            if records.best(night) is some(orders) {
+              <span class="best">"Best {orders.with_commas()}"</span>
+            }
+            <strong>{night.title}</strong>
+            <small>{night.story}</small>
+          </span>
         </label>
       }
       <button class="primary" on.click={rehearsal.play_or_pause()}>
