@@ -30,7 +30,11 @@ main { display: grid; grid-template-columns: minmax(0, 1fr); gap: 0.75rem; }
 .band { display: grid; grid-template-columns: minmax(0, 1fr); gap: 0.75rem; }
 
 @media (width >= 64rem) {
-  .band { grid-template-columns: minmax(0, 1fr) 23rem; }
+  .band:not(.roomy) { grid-template-columns: minmax(0, 1fr) 23rem; }
+}
+
+@media (width >= 88rem) {
+  .band.roomy { grid-template-columns: minmax(0, 1fr) 23rem; }
 }
 
 .panel {
@@ -49,4 +53,6 @@ main { display: grid; grid-template-columns: minmax(0, 1fr); gap: 0.75rem; }
 
 /* Tables take the color of their panel, and keep their rows close. */
 .panel table { --background: var(--card); --row-background: var(--card); }
-.panel table :is(th, td) { height: auto; padding-block: 0.35rem; }
+.panel table :is(th, td) { height: auto; padding-block: clamp(0rem, 2vw - 0.6rem, 0.35rem); }
+
+.toasts { width: min(34rem, 100vw - 2rem); }

@@ -32,6 +32,6 @@ view Page() {
 
 view Controls() {
   <div class="band"><WaveChart/><GatePanel/></div>
-  <div class="band"><FeaturePanel/><SlowdownPanel/></div>
+  <div class="band roomy"><FeaturePanel/><SlowdownPanel/></div>
   <div class="band"><LedgerPanel savings={ledger.savings(rehearsal.sale.history)}/><LogPanel/></div>
 }

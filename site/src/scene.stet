@@ -73,10 +73,11 @@ fn waiting_dots(sale: Sale, progress: F64) -> List<Dot> {
 fn browsing_dot(visit: Visit, time: F64) -> Dot? {
   if not is_drawn(visit.shopper) { return none }
 
-  // Those admitted in one tick come through the gate one after another.
-  delay = scatter(visit.shopper.ticket, 78.233)
-  duration = F64(visit.until - visit.since - 1) - delay
-  way = ((time - F64(visit.since) - delay) / duration).clamp(0.0, 1.0)
+  // Those who share a tick pass the gate, and reach checkout, one after another.
+  start = F64(visit.since) + scatter(visit.shopper.ticket, 78.233)
+  end = F64(visit.until - 1) - scatter(visit.shopper.ticket, 39.425)
+  way = max((time - start) / (end - start), 0.0)
+  if way > 1.0 { return none }
   y = lane(visit.shopper, min(way, 1.0 - way * 0.96) * 6.0)
   Dot { x: gate_x + (checkout_x - gate_x) * way, y, warmth: way }
 }
@@ -96,7 +97,8 @@ fn releases_of(sale: Sale, batch: Int, count: fn(Activity) -> Int) -> List<Relea
   for tick, sample in sale.history {
     total += count(sample.activity)
     while (releases.size + 1) * batch <= total {
-      releases.push(Release { number: releases.size + 1, time: F64(tick) })
+      number = releases.size + 1
+      releases.push(Release { number, time: F64(tick) + scatter(number, 27.619) })
     }
   }
 

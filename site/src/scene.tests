@@ -14,9 +14,9 @@ test "a batch moves toward checkout as a wave" {
   _ = sale.make(:let_in(1000), :engineer)
   _ = sale.make(:hold_gate(true), :engineer)
   halfway = (gate_x + checkout_x) / 2.0
-  play(edit sale, 4)
+  play(edit sale, 3)
   expect of(sale, 1.0).browsing.all(dot => gate_x < dot.x <= halfway)
-  play(edit sale, 13)
+  play(edit sale, 14)
   expect of(sale, 1.0).browsing.all(dot => halfway < dot.x <= checkout_x)
 }
 

@@ -45,7 +45,8 @@ pub view Debrief() {
         <Run title="No waiting room" outcome={@without_gate}/>
       </div>
       <small class="footnote">
-        "Each has the same crowd and the same slowdowns. The charts show checkout's load, up to twice its capacity."
+        "Each has the same crowd and the same slowdowns, and the last keeps every feature on. "
+        "The charts show checkout's load, up to twice its capacity."
       </small>
     </section>
     <Endings/>

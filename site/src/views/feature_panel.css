@@ -1,8 +1,8 @@
 .autopilot { display: flex; align-items: center; gap: 0.5rem; color: var(--muted-foreground); font-size: 0.85rem; }
 
 .body { flex: 1; display: flex; flex-wrap: wrap; gap: 0.8rem; }
-.body > :global(.storefront) { flex: 1 0 17rem; max-width: 26rem; }
-.map { flex: 99 1 44rem; display: grid; gap: 0.4rem; }
+.body > :global(.storefront) { flex: 1 1 17rem; }
+.map { flex: 99 1 42rem; display: grid; gap: 0.4rem; }
 .map > svg { display: none; }
 path { fill: none; stroke: var(--border); stroke-width: 2; stroke-dasharray: 3 3; vector-effect: non-scaling-stroke; }
 path.lit { stroke: var(--violet); stroke-dasharray: none; }

@@ -56,7 +56,10 @@ view Wires(column: Int) {
   >
     for feature in Feature.all {
       for needed in feature.needs().filter(it => place(it).0 == column) {
-        (from, to) = (place(needed).1 * 10 + 5, place(feature).1 * 10 + 5)
+        from = place(needed).1 * 10 + 5
+
+        // A wire from another row arrives off center, so that it doesn't seem to start in this one.
+        to = place(feature).1 * 7 + place(needed).1 * 3 + 5
         <path
           d="M0 {from} C6 {from} 4 {to} 10 {to}"
           class.lit={rehearsal.sale.board.is_on(feature)}
@@ -118,7 +121,7 @@ action flip(feature: Feature, on: Bool) {
 
   if rehearsal.make(:switch(feature, on)) { return }
   reason = wording.refusal(feature, on, rehearsal.sale.board.blockers(feature, on))
-  offer = "Switch {wording.on_or_off(on)} those too"
+  offer = "Switch the whole chain {wording.on_or_off(on)}"
   if await toasts.show_with_button(reason, offer, kind: :warning) {
     for step in rehearsal.sale.board.steps_to(feature, on) { _ = rehearsal.make(:switch(step, on)) }
   }

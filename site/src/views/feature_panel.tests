@@ -21,14 +21,14 @@ test "a feature that others depend on stays on, and says which" {
   tab.click("Reviews")
   expect tab.is_checked("Reviews") and switched_off(tab).is_empty()
   expect tab.has_text(css(".toast"), "Reviews must stay on for Review photos and Suggestions.")
-  tab.click("Switch off those too")
+  tab.click("Switch the whole chain off")
   expect switched_off(tab)
     == ["Reviews", "Review photos", "Review videos", "Suggestions", "Bundles"]
 
   tab.click("Bundles")
   expect not tab.is_checked("Bundles")
   expect tab.has_text(css(".toast"), "Bundles can't run without Suggestions.")
-  tab.click("Switch on those too")
+  tab.click("Switch the whole chain on")
   expect switched_off(tab) == ["Review photos", "Review videos"]
 }
 
@@ -54,7 +54,7 @@ test "only the latest refusal's offer stands" {
   tab = open_console()
   tab.click("Reviews")
   tab.click("Delivery dates")
-  tab.click("Switch off those too")
+  tab.click("Switch the whole chain off")
   expect switched_off(tab) == ["Delivery dates", "Gift wrap"]
 }
 

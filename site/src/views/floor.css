@@ -42,6 +42,7 @@ dd { margin: 0; }
 @media (width < 52rem) {
   .figures { grid-template-columns: 1fr 1fr; }
   [data-figure="Waiting"] { grid-column: 1 / -1; }
+  .floor:has(.briefing) .figures > :not(:first-child) { display: none; }
   .briefing fieldset { grid-template-columns: 1fr; }
   .briefing button { min-height: 2.8rem; }
 }

@@ -63,6 +63,7 @@ fn line_note() -> Text {
 }
 
 fn ticket_note() -> Text {
+  if not rehearsal.sale.are_doors_open() { return "The doors are closed" }
   next = rehearsal.sale.line.waiting.first() else return "Nobody is in line"
   "Next is ticket {next.ticket.with_commas()}"
 }

@@ -87,7 +87,7 @@ fn verdict() -> Words {
 
   if is_over_limit() {
     peak = percent(forecast.peak(rehearsal.projection).load)
-    reason = "Those inside will take checkout to {peak}%, and the limit is {rehearsal.sale.limit}%."
+    reason = "The projection peaks at {peak}%, and the limit is {rehearsal.sale.limit}%."
     return Words { title: "Shut: over the limit", reason }
   }
 

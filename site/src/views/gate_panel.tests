@@ -24,7 +24,7 @@ test "a batch that takes the projection over the limit shuts the gate, until the
   tab.click("Let in 1,000")
   tab.click("Let in 1,000")
   expect verdict_shown(tab)
-    == ["Shut: over the limit", "Those inside will take checkout to 88%, and the limit is 85%."]
+    == ["Shut: over the limit", "The projection peaks at 88%, and the limit is 85%."]
   step(tab, 3)
   expect figure(tab, "Browsing")[0] == "2,000" and figure(tab, "Admitting")[0] == "0/min"
   tab.type("Limit on projected load", "100")
@@ -64,4 +64,24 @@ test "a limit that's set before opening carries over to another night" {
   tab.click("Gremlins")
   expect verdict_shown(tab)[0] == "Ready to admit 516 a minute"
   expect figure(tab, "Waiting")[0] == "4,000"
+}
+
+// 1,750 shoppers peak at 76.3% of capacity. A stream of one more a tick would add 0.3% by then.
+test "the gate is shut just over the limit, and trickles just under it" {
+  tab = open_console()
+  for batch in ["1,000", "250", "250", "250"] { tab.click("Let in {batch}") }
+  tab.type("Limit on projected load", "76")
+  expect verdict_shown(tab)[0] == "Shut: over the limit"
+  tab.type("Limit on projected load", "77")
+  expect verdict_shown(tab)[0] == "Admitting 12 a minute"
+}
+
+test "the gate says when the whole line fits" {
+  tab = open_console()
+  tab.click("The Shout-out")
+  tab.click("60×")
+  tab.click("Open the doors")
+  wait(7s)
+  expect verdict_shown(tab)[0] == "Room for everyone"
+  expect figure(tab, "Waiting")[0] == "85" and figure(tab, "Admitting")[0] == "510/min"
 }

@@ -8,7 +8,8 @@ pub view Help() {
     <p>
       "Shoppers browse cheaply for about three minutes, and then most of them pay, which is costly. "
       "So the console doesn't go by the load now. It projects the load of everyone inside, and admits at a pace that keeps that under your limit. "
-      "Past capacity, payments get stuck, and fail after twenty seconds."
+      "Past capacity, payments get stuck, and fail after twenty seconds. "
+      "Their retries make a real overload worse than its projection."
     </p>
     <p>
       "Switching a feature off makes room, but puts some buyers off. "

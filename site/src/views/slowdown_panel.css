@@ -1,4 +1,4 @@
-ul { flex: 1; display: grid; gap: 0.4rem; margin: 0; padding: 0; list-style: none; }
+ul { flex: 1; display: grid; grid-template-columns: repeat(auto-fit, minmax(min(18rem, 100%), 1fr)); gap: 0.4rem; margin: 0; padding: 0; list-style: none; }
 
 /* An active slowdown's row drains as its time runs out. */
 li {

@@ -1,6 +1,6 @@
 .storefront {
   display: grid;
-  grid-template-columns: 4.3rem 3.3rem 1fr;
+  grid-template-columns: 4.3rem calc(50% - 4.75rem) 1fr;
   align-content: space-between;
   gap: 0.2rem 0.3rem;
   margin: 0;

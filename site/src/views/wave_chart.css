@@ -34,7 +34,7 @@
 .rule.limit { border-top: 1px dashed #fff; color: #fff; }
 .limit span { top: 0; }
 
-.hint { position: absolute; top: 14%; left: 8%; width: 44%; margin: 0; color: var(--muted-foreground); font: italic 1.05rem/1.4 var(--font-heading); text-align: right; }
+.hint { position: absolute; top: 14%; left: 8%; width: 44%; margin: 0; color: var(--muted-foreground); font: italic 1.05rem/1.4 var(--font-heading); text-align: right; text-wrap: balance; }
 
 .axis { height: 1.2rem; margin: -0.4rem var(--margin) 1rem 0; }
 .axis > div { position: relative; grid-row: 1; }

@@ -43,7 +43,7 @@ pub view WaveChart() {
       if not rehearsal.has_started {
         <p class="hint">
           "Browsing is cheap, so a shop that let the whole line in would look healthy at first. "
-          "Then they would all come to pay. →"
+          "Then the wave would arrive."
         </p>
       }
     </div>

@@ -25,6 +25,9 @@ test "the first 147 shoppers are cheap now, and dearest 17 ticks after they came
   // The chart's top is 125% of capacity, and 147 * 4,359 is 6.4% of capacity.
   expect tab.attribute(css(".bar:nth-child(17) > div"), "style") == "height: 5.1%;"
   expect tab.attribute(css(".bar:nth-child(1) i"), "style") == "height: 100%;"
+  expect tab.attribute(css(".bar:nth-child(17) i"), "style") == "height: 10.8%;"
+  expect tab.attribute(css(".axis > :first-child i"), "style") == "height: 36.8%;"
+  expect tab.texts(css(".axis span")) == ["20:02", "20:04"]
   expect tab.attribute(css(".rule.limit"), "style") == "bottom: 68%;"
   expect tab.attribute(css(".rule.capacity"), "style") == "bottom: 80%;"
 }
