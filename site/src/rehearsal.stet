@@ -64,6 +64,7 @@ pub fn step_once() {
 // Moves that were made in the last minute are forgotten, so that others can be tried.
 pub fn rewind() {
   @sale = replay.rewound(@sale, max(@sale.now - ticks_a_minute, 0))
+  @considered = 0
   settle()
 }
 
@@ -74,6 +75,7 @@ pub fn skip_to_end() {
 
 pub fn start_over() {
   @sale = Sale(@sale.night)
+  @considered = 0
   settle()
 }
 

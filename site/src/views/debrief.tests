@@ -37,6 +37,10 @@ test "the three nights side by side are the three that the rules give" {
   ]
   expect tab.is_visible("That's 18,193 fewer than the console gets on its own.")
   expect tab.attribute(css(".run:first-child .load"), "d") == "M0 200{"V200h1".repeat(180)}V200Z"
+
+  // With no waiting room, the load goes off the top of its chart, and only the overload is red.
+  expect tab.attribute(css(".run:last-child .overload"), "d")?.contains("V0h1") == true
+  expect tab.attribute(css(".run:last-child .load"), "d")?.contains("V0h1") == false
 }
 
 expect area([30, 120, 999], 100) == "M0 200V170h1V100h1V100h1V200Z"
@@ -72,4 +76,18 @@ test "leaving in the middle of the replays leaves nothing of them behind" {
   tab.click("Gremlins")
   finish(tab)
   expect tab.texts(css(".run strong"))[..2] == ["14,496", "14,496"]
+}
+
+test "a lone sacrifice is credited with the failures that a night without it has more" {
+  tab = open_console()
+  tab.click("The console may switch them")
+  finish(tab)
+  failed_before = number(tab.texts(css("[data-ending=failed] dd"))[0])
+  tab.click("Rehearse again")
+  tab.click("The console may switch them")
+  tab.click("Gift wrap")
+  finish(tab)
+  avoided = failed_before - number(tab.texts(css("[data-ending=failed] dd"))[0])
+  shown = tab.texts(css(".savings tbody :is(td, th)"))[5]
+  expect avoided != 0 and number(shown.replace("−", "-")) == avoided
 }

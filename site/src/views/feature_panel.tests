@@ -70,3 +70,20 @@ test "shoppers stop seeing just the feature that's off" {
     expect not tab.has_text(css(".storefront"), words)
   }
 }
+
+// With a cold cache a visit costs 35,800 in pages and 40,500 in paying, and videos are 5,800 of it.
+test "a feature's share of the load follows the slowdowns" {
+  tab = open_console()
+  tab.click("Inject Cold cache")
+  expect tab.texts(css("[data-feature=videos] small")) == ["8% of load · 1% of sales"]
+}
+
+test "a lock marks just the switches that would be refused" {
+  tab = open_console()
+  tab.click("Gift wrap")
+  tab.click("Delivery dates")
+  expect tab.texts(css(".feature:has(.lock) label"))
+    == ["Reviews", "Review photos", "Suggestions", "Live stock", "Gift wrap"]
+  expect tab.name_of(css("[data-feature=gift_wrap] .lock"))
+    == "Gift wrap can't run without Delivery dates."
+}

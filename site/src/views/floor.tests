@@ -1,5 +1,6 @@
 import test_tabs { BrowserTab, css, wait }
-import ../helpers { open_console, step }
+import ../helpers { figure, open_console, play, step }
+import ../sale { Sale }
 
 with test_tabs
 
@@ -32,4 +33,26 @@ test "the page fits a phone before, during and after a sale" {
     wait(1s)
     expect not tab.overflows_horizontally(css("html"))
   }
+}
+
+test "in an overload, each figure is the one that its name says" {
+  tab = open_console()
+  var sale = Sale(:lanterns)
+  tab.click("The console may switch them")
+  _ = sale.make(:use_autopilot(false), :engineer)
+  step(tab, 24)
+  play(edit sale, 24)
+  tab.click("Let in 1,000")
+  _ = sale.make(:let_in(1000), :engineer)
+  tab.click("Inject Database failover")
+  _ = sale.make(:slow(:failover, true), :engineer)
+  step(tab, 14)
+  play(edit sale, 14)
+
+  (line, shop) = (sale.line, sale.shop)
+  expect line.gave_up > 0 and shop.paying.size > 0 and shop.failed > shop.paying.size
+  expect figure(tab, "Waiting")[1] == "Longest wait 6m 20s · {line.gave_up} gave up"
+  expect figure(tab, "Browsing")[1] == "{shop.just_looked.with_commas()} left without buying"
+  expect figure(tab, "Checkout load")[1] == "{shop.paying.size} stuck paying"
+  expect figure(tab, "Orders")[1] == "{shop.failed.with_commas()} payments failed"
 }

@@ -1,5 +1,5 @@
 import test_tabs { BrowserTab, css, wait }
-import ../helpers { figure, open_console, step }
+import ../helpers { figure, open_console, step, time_shown }
 
 with test_tabs
 
@@ -84,4 +84,16 @@ test "the gate says when the whole line fits" {
   wait(7s)
   expect verdict_shown(tab)[0] == "Room for everyone"
   expect figure(tab, "Waiting")[0] == "85" and figure(tab, "Admitting")[0] == "510/min"
+}
+
+test "a batch that had the focus when the sale ended isn't still previewed afterward" {
+  tab = open_console()
+  tab.click("Hold the gate")
+  tab.click("60×")
+  tab.click("Play")
+  tab.focus("Let in 250")
+  expect tab.texts(css(".supposed")) == ["If 250 came in now: 11%"]
+  wait(31s)
+  tab.press("b")
+  expect time_shown(tab) == "20:29:00" and tab.count(css(".supposed")) == 0
 }
