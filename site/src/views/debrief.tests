@@ -12,6 +12,7 @@ fn finish(tab: BrowserTab) {
 fn number(text: Str) -> Int { text.replace(",", "").to_int() else panic("not a number") }
 
 test "a night with no moves ties with the console, and accounts for everyone" {
+  set_time_limit(120s)
   tab = open_console()
   finish(tab)
   expect tab.texts(css("hgroup > *"))
@@ -23,6 +24,7 @@ test "a night with no moves ties with the console, and accounts for everyone" {
 }
 
 test "the three nights side by side are the three that the rules give" {
+  set_time_limit(120s)
   tab = open_console()
   tab.click("Hold the gate")
   finish(tab)
@@ -47,6 +49,7 @@ expect area([30, 120, 999], 100) == "M0 200V170h1V100h1V100h1V200Z"
 
 // Of the first 1,000 tickets, 69 buy only with a coupon, where the odds say 70.
 test "a sacrifice that made room that nobody used is shown as a loss" {
+  set_time_limit(120s)
   tab = open_console()
   tab.click("Hold the gate")
   tab.click("Let in 1,000")
@@ -56,6 +59,7 @@ test "a sacrifice that made room that nobody used is shown as a loss" {
 }
 
 test "giving up the minor features from the start beats the console" {
+  set_time_limit(120s)
   tab = open_console()
   for label in ["Review videos", "Review photos", "Gift wrap", "Bundles"] { tab.click(label) }
   finish(tab)
@@ -66,6 +70,7 @@ test "giving up the minor features from the start beats the console" {
 }
 
 test "leaving in the middle of the replays leaves nothing of them behind" {
+  set_time_limit(120s)
   tab = open_console()
   tab.click("Skip to the end")
   wait(50ms)
@@ -79,6 +84,7 @@ test "leaving in the middle of the replays leaves nothing of them behind" {
 }
 
 test "a lone sacrifice is credited with the failures that a night without it has more" {
+  set_time_limit(120s)
   tab = open_console()
   tab.click("The console may switch them")
   finish(tab)

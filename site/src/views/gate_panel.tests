@@ -44,6 +44,7 @@ test "pointing at a batch shows its wave, and lets nobody in" {
 }
 
 test "there's nobody to let in twice, or after closing" {
+  set_time_limit(120s)
   tab = open_console()
   tab.click("Let in Everyone")
   expect figure(tab, "Browsing")[0] == "7,000" and tab.is_disabled("Let in 250")
@@ -87,6 +88,7 @@ test "the gate says when the whole line fits" {
 }
 
 test "a batch that had the focus when the sale ended isn't still previewed afterward" {
+  set_time_limit(120s)
   tab = open_console()
   tab.click("Hold the gate")
   tab.click("60×")

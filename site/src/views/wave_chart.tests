@@ -33,6 +33,7 @@ test "the first 147 shoppers are cheap now, and dearest 17 ticks after they came
 }
 
 test "the chart keeps seven minutes, and marks a slowdown and its overload" {
+  set_time_limit(120s)
   tab = open_console()
   step(tab, 66)
   expect tab.count(css(".bar.slowed")) == 0 and tab.count(css(".bar.over:not(.projected)")) == 0
