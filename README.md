@@ -29,7 +29,9 @@ Your best result on each night is kept in the browser. A rehearsal that's under 
 
 It's also proved that the debrief's five endings add up to the number who joined. (`report.stet`)
 
-Everything else is only tested: the shoppers' behavior, which features the console chooses, the savings, the replays, and all that the page shows. In a test without an overload, the projection comes true to within 4% of capacity. Panics aren't ruled out by proof.
+Everything else is only tested: the shoppers' behavior, which features the console chooses, the savings, the replays, and all that the page shows. Panics aren't ruled out by proof.
+
+**The projection is an expectation, and a real tick can be well off it.** On the three nights with no moves, looking one tick or three minutes ahead while prices stay the same, it misses by about 3% of capacity on average, and by up to 15%. It leans neither way. So under the usual limit of 85%, the real load reaches 96% with nothing going wrong, and under a limit of 95% it can pass capacity.
 
 ## Where the brief was silent
 

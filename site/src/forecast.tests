@@ -1,4 +1,6 @@
 import ./line { Line }
+import ./nights { Night }
+import ./sale { Sale, the_end }
 
 const prices = Costs { page: 800, payment: 64_000, buy_rate: 600 }
 
@@ -19,7 +21,7 @@ test "an empty shop projects no load" {
   expect project(Shop(), 7, prices) == List.filled(horizon, 0)
 }
 
-test "the projection comes true, to within 4% of capacity" {
+test "for one small crowd, the projection comes true to within 4% of capacity" {
   var line = Line(), shop = Shop(), now = 0
   for count in [900, 0, 0, 40, 300, 300, 0, 0, 0, 0, 0, 0, 150, 0, 500] {
     let_in(edit line, edit shop, count, now)
@@ -53,4 +55,55 @@ test "a stuck payment counts toward the very next tick" {
   let_in(edit line, edit shop, 1, 0)
   for now in 1..=17 { _ = shop.run(now, dear) }
   expect project(shop, 17, dear)[..2] == [2 * costs.capacity, 0]
+}
+
+// How far each tick's load was above its projection, on a night with no moves. The projection is
+// the one made `ahead` ticks earlier, with everyone who came in since added to it. A tick is left
+// out if the prices changed in between.
+fn misses(night: Night, ahead: Int) -> List<Int> {
+  var sale = Sale(night), projections = List<List<Int>>()
+  while not sale.is_over() {
+    projections.push(sale.projection())
+    sale.step()
+  }
+
+  var found = List<Int>()
+  for from in 0..=sale.history.size - ahead {
+    stretch = sale.history[from..from + ahead]
+    if stretch.any(sample => sample.prices() != stretch[0].prices()) { continue }
+    each_one = footprint(stretch[0].prices())
+    var expected = projections[from][ahead - 1]
+    for later, sample in stretch { expected += sample.admitted * each_one[ahead - 1 - later] }
+    found.push(stretch[ahead - 1].activity.load - expected)
+  }
+
+  found
+}
+
+// README.md quotes these. One payment is about 0.6% of capacity, and the console knows only the
+// odds, so a tick with twenty payers more or fewer than expected is a long way off.
+test "on the real nights, a tick misses by up to 15% of capacity, but the misses cancel out" {
+  (night, ahead) = (each(Night.lanterns, :shout_out, :gremlins), each(1, 17))
+  found = misses(night, ahead)
+  expect found.size > 40
+  expect found.all(miss => miss.abs() < costs.from_percent(15))
+  expect found.sum(miss => miss.abs()) / found.size < costs.from_percent(4)
+  expect found.sum().abs() / found.size < costs.from_percent(1) / 4
+}
+
+test "the worst misses one tick ahead, in whole percent of capacity" {
+  worst = Night.all.map(night => {
+    percents = misses(night, 1).map(miss => miss / costs.from_percent(1))
+    (percents.min() else 0, percents.max() else 0)
+  })
+
+  expect worst == [(-7, 7), (-14, 12), (-9, 10)]
+}
+
+test "left to the console, a real load passes the limit, but only a slowdown overloads checkout" {
+  var sale = Sale(each(Night.lanterns, :shout_out, :gremlins))
+  sale.run_until(the_end)
+  calm = sale.history.filter(sample => sample.slowdowns.is_empty())
+  expect 93 < costs.percent(calm.map(sample => sample.activity.load).max() else 0) <= 96
+  expect sale.shop.failed == 0
 }
