@@ -36,6 +36,28 @@ pub type Switchboard { off: Set<Feature> }
     if depends_on(feature, needed) and not @off.has(feature) { not @off.has(needed) }
   }
 
+// The rule again, as a shopper would see it. This doesn't read `depends_on`, so that a row can't be
+// dropped from that table unnoticed.
+pub proof fn nothing_runs_without_what_it_needs(board: Switchboard) {
+  claim if board.is_on(:photos) { board.is_on(:reviews) }
+  claim if board.is_on(:videos) { board.is_on(:photos) }
+  claim if board.is_on(:suggestions) { board.is_on(:reviews) and board.is_on(:stock) }
+  claim if board.is_on(:bundles) { board.is_on(:suggestions) }
+  claim if board.is_on(:delivery) { board.is_on(:stock) }
+  claim if board.is_on(:gift_wrap) { board.is_on(:delivery) }
+}
+
+// Nor can a row be added, which would keep a feature on for no reason.
+pub proof fn there_are_no_other_dependencies(feature: Feature, needed: Feature) {
+  claim if depends_on(feature, needed) {
+    (feature, needed) is (:photos | :suggestions, :reviews)
+      | (:videos, :photos)
+      | (:bundles, :suggestions)
+      | (:suggestions | :delivery, :stock)
+      | (:gift_wrap, :delivery)
+  }
+}
+
 pub fn Switchboard.new() -> Switchboard {
   claim every feature: Feature { result.is_on(feature) }
 

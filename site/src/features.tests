@@ -23,3 +23,27 @@ test "the steps to any setting are all allowed" (wishes: List<(Feature, Bool)>) 
     expect board.is_on(feature) == on
   }
 }
+
+// The chains under Reviews and Live stock have four settings each. In the nine that have both on,
+// Suggestions can be on too, with or without Bundles. Coupons doubles it all.
+test "a wish switches only what it has to, from every setting that can be reached" {
+  var boards: List<Switchboard> = [Switchboard()], seen = Set<List<Bool>>()
+  while boards.pop() is some(board) {
+    setting = Feature.all.map(feature => board.is_on(feature))
+    if seen.has(setting) { continue }
+    seen.add(setting)
+    for feature in Feature.all {
+      on = not board.is_on(feature)
+      var after = copy board
+      for step in board.steps_to(feature, on) { expect after.switch(step, on) }
+      for other in Feature.all.filter(it => it != feature and after.is_on(it) != board.is_on(it)) {
+        var undone = copy after
+        expect not undone.switch(other, not on)
+      }
+
+      boards.push(after)
+    }
+  }
+
+  expect seen.size == (4 * 4 + 9 * 2) * 2
+}
