@@ -20,6 +20,10 @@ pub table Slowdown | label: Str          | effect: Str                    | page
 pub data Costs { page: Int, payment: Int, buy_rate: Int }
 
 pub fn Costs.slowed_by(self, slowdowns: [Slowdown]) -> Costs {
+  // A slowdown never makes anything cheaper.
+  claim if @page >= 0 and @payment >= 0 { result.page >= @page and result.payment >= @payment }
+  claim result.buy_rate == @buy_rate
+
   var page = @page, payment = @payment
   for slowdown in slowdowns {
     page = page * slowdown.page_percent / 100

@@ -1,9 +1,9 @@
 // One sale, from the doors opening until the last shopper has left.
 import ./autopilot
 import ./clock { closing_tick, ticks_a_minute }
-import ./costs { Costs, Slowdown }
+import ./costs { Costs, Slowdown, capacity }
 import ./features { Feature, Switchboard }
-import ./forecast
+import ./forecast { horizon, load_of_all, load_of_one }
 import ./gate
 import ./habits
 import ./line { Line }
@@ -53,7 +53,12 @@ pub fn Sale.can_let_in(self) -> Bool { @are_doors_open() and not @line.waiting.i
 
 pub fn Sale.slowdowns(self) -> List<Slowdown> { Slowdown.all.filter(it => @slow_until.has(it)) }
 
-pub fn Sale.prices(self) -> Costs { costs.of_shop(@board).slowed_by(@slowdowns()) }
+pub fn Sale.prices(self) -> Costs {
+  // Whatever is switched off, a shopper still costs something.
+  claim result.page > 0 and result.payment * result.buy_rate >= 1000 and result.buy_rate > 0
+
+  costs.of_shop(@board).slowed_by(@slowdowns())
+}
 
 pub fn Sale.projection(self) -> List<Int> { forecast.project(@shop, @now, @prices()) }
 
@@ -67,6 +72,12 @@ pub fn Sale.longest_wait(self) -> Int { @line.longest_wait(@now) }
 
 // How many the console will admit in the coming tick.
 pub fn Sale.allowance(self) -> Size {
+  claim result <= @line.waiting.size
+  claim if @is_held or not @are_doors_open() { result == 0 }
+  claim if @projection().any(load => load > @limit_load()) { result == 0 }
+  claim result == 0
+    or gate.fits(result, @projection(), forecast.footprint(@prices()), @limit_load())
+
   if @is_held or not @are_doors_open() { return 0 }
   (projected, footprint, limit) = (@projection(), forecast.footprint(@prices()), @limit_load())
   wanted = min(@line.waiting.size, gate.pace(projected, footprint, limit))
@@ -88,6 +99,17 @@ pub fn Sale.step(edit self) {
     or gate.fits(@line.admitted - before, projected, forecast.footprint(old @prices()), limit)
   claim if old @is_held { @line.admitted == before }
 
+  // The same, but said of the very shop and prices that the tick is played with, and without the
+  // gate's or the projection's code.
+  claim before Shop.run(shop, now, prices) {
+    shop.entered == old @shop.entered or every ahead in 1..=horizon {
+      load_of_all(shop, now - 1, prices, ahead) * 100 <= old @limit * capacity
+    }
+  }
+
+  // The console can't make room by raising the limit or releasing the gate.
+  claim @limit == old @limit and @is_held == old @is_held
+
   if @is_over() { return }
   admitted = @allowance()
   @admit(admitted)
@@ -104,7 +126,17 @@ pub fn Sale.run_until(edit self, tick: Int) {
   while @now < tick and not @is_over() { @step() }
 }
 
-fn Sale.admit(edit self, count: Size) { @shop.enter(@line.admit(count), @now) }
+fn Sale.admit(edit self, count: Size) {
+  spec newcomers = min(count, old @line.waiting.size)
+
+  // The projection grows by just what the gate was asked about.
+  claim every prices: Costs, ahead: Int {
+    load_of_all(@shop, @now, prices, ahead)
+      == load_of_all(old @shop, @now, prices, ahead) + newcomers * load_of_one(prices, 0, ahead)
+  }
+
+  @shop.enter(@line.admit(count), @now)
+}
 
 fn Sale.update_line(edit self) {
   claim @line.admitted == old @line.admitted
@@ -114,13 +146,23 @@ fn Sale.update_line(edit self) {
   for _ in 0..@night.arrivals(@now) { @line.join(@now, @now + habits.patience(@line.joined + 1)) }
 }
 
+spec fn keeps_gate_and_crowd(before: Sale, after: Sale) -> Bool {
+  (after.limit, after.is_held, after.now) == (before.limit, before.is_held, before.now)
+    and identical(after.line, before.line)
+    and identical(after.shop, before.shop)
+}
+
 fn Sale.run_autopilot(edit self) {
+  claim keeps_gate_and_crowd(old self, self)
+
   if @has_autopilot and autopilot.choose(self) is some(choice) {
     _ = @make(:switch(choice.feature, choice.on), :console)
   }
 }
 
 fn Sale.update_slowdowns(edit self) {
+  claim keeps_gate_and_crowd(old self, self)
+
   now = @now
   @slow_until.retain((_, until) => until > now)
   if mishap(@night, now) is some(slowdown) { _ = @make(:slow(slowdown, true), :fate) }
@@ -128,8 +170,17 @@ fn Sale.update_slowdowns(edit self) {
 
 // Makes a move and notes it in the journal. Returns false, and changes nothing, if it's refused.
 pub fn Sale.make(edit self, move: Move, actor: Actor) -> Bool {
+  claim result or identical(self, old self)
+  claim @now == old @now
+
   // No other move admits anyone.
-  claim move is :let_in(_) or @line.admitted == old @line.admitted
+  claim move is :let_in(_) or (identical(@line, old @line) and identical(@shop, old @shop))
+
+  // The gate's settings are the last that were asked for.
+  claim @limit
+    == if move is :set_limit(percent) and not old @is_over() { percent } else { old @limit }
+  claim @is_held
+    == if move is :hold_gate(is_held) and not old @is_over() { is_held } else { old @is_held }
 
   if @is_over() { return false }
   match move {

@@ -37,6 +37,14 @@ pub fn Shop.is_empty(self) -> Bool { @browsing.is_empty() and @paying.is_empty()
 
 pub fn Shop.enter(edit self, shoppers: [Shopper], now: Int) {
   claim @entered == old @entered + shoppers.size
+  claim @paying == old @paying
+
+  // They start browsing now, in the order given, behind those who were already there.
+  claim @browsing.size == old @browsing.size + shoppers.size
+  claim @browsing[..old @browsing.size] == old @browsing
+  claim every place, visit in @browsing[old @browsing.size..] {
+    visit.shopper == shoppers[place] and visit.since == now
+  }
 
   @browsing.append(shoppers.map(shopper => Visit {
     shopper,
