@@ -1,4 +1,5 @@
 // The waiting room, and the rule that shoppers leave it in the order they joined.
+import ./past { Past }
 
 // Tickets count up from 1 in the order of joining. Other files can't make a Shopper, so the only
 // way into the shop is through a Line.
@@ -15,7 +16,12 @@ pub type Line {
   pub readonly gave_up: Int,
   // The ticket of the latest shopper to be admitted, or 0 if nobody has been.
   pub readonly last_ticket: Int,
+  // Everyone who has ever joined, in that order.
+  pub readonly everyone: Past<Shopper> = Past(),
 }
+  // Tickets are given out in the order of joining.
+  claim @everyone.all().size == @joined
+  claim every place, shopper in @everyone.all() { shopper.ticket == place + 1 }
   // The line is in the order of joining.
   claim every later in 0..@waiting.size {
     every earlier in 0..later { @waiting[earlier].ticket < @waiting[later].ticket }
@@ -33,10 +39,14 @@ pub fn Line.new() -> Line {
 // Adds a shopper to the back of the line.
 pub fn Line.join(edit self, now: Int, gives_up_at: Int) {
   claim @waiting == old @waiting + [Shopper { ticket: @joined, joined_at: now, gives_up_at }]
+  claim @everyone.all()
+    == old @everyone.all() + [Shopper { ticket: @joined, joined_at: now, gives_up_at }]
   claim @joined == old @joined + 1 and @admitted == old @admitted
 
   @joined += 1
-  @waiting.push(Shopper { ticket: @joined, joined_at: now, gives_up_at })
+  shopper = Shopper { ticket: @joined, joined_at: now, gives_up_at }
+  @waiting.push(shopper)
+  @everyone.add([shopper])
 }
 
 // Takes this many shoppers from the front of the line, or all of them if there are fewer.

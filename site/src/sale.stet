@@ -6,7 +6,7 @@ import ./features { Feature, Switchboard }
 import ./forecast { horizon, load_of_all, load_of_one }
 import ./gate
 import ./habits
-import ./line { Line }
+import ./line { Line, Shopper }
 import ./moves { Actor, Entry, Limit, Move }
 import ./nights { Night, mishap }
 import ./shop { Activity, Shop }
@@ -38,6 +38,32 @@ pub type Sale {
 }
   // The line is the only way into the shop.
   claim @shop.entered == @line.admitted
+  claim every visit in @shop.visits.all() { visit.shopper.ticket <= @line.last_ticket }
+
+  // Shoppers enter the shop in the order they joined.
+  claim every later in 0..@shop.visits.all().size {
+    every earlier in 0..later {
+      @shop.visits.all()[earlier].shopper.ticket < @shop.visits.all()[later].shopper.ticket
+    }
+  }
+
+  // Nobody is sent away while they're still willing to wait.
+  claim every shopper in @line.everyone.all() {
+    @line.waiting.has(shopper) or has_entered(@shop, shopper) or shopper.gives_up_at <= @now
+  }
+
+  // So nobody gets in ahead of someone who joined earlier and hadn't yet given up.
+  claim every visit in @shop.visits.all() {
+    every other in @line.everyone.all() {
+      if other.ticket < visit.shopper.ticket and visit.since < other.gives_up_at {
+        has_entered(@shop, other)
+      }
+    }
+  }
+
+spec fn has_entered(shop: Shop, shopper: Shopper) -> Bool {
+  any visit in shop.visits.all() { visit.shopper == shopper }
+}
 
 pub fn Sale.new(night: Night) -> Sale {
   var sale = Sale { night }
@@ -110,6 +136,9 @@ pub fn Sale.step(edit self) {
   // The console can't make room by raising the limit or releasing the gate.
   claim @limit == old @limit and @is_held == old @is_held
 
+  // Nor can it wear out anyone's patience by skipping ahead.
+  claim @now == old @now + if old @is_over() { 0 } else { 1 }
+
   if @is_over() { return }
   admitted = @allowance()
   @admit(admitted)
@@ -175,6 +204,11 @@ pub fn Sale.make(edit self, move: Move, actor: Actor) -> Bool {
 
   // No other move admits anyone.
   claim move is :let_in(_) or (identical(@line, old @line) and identical(@shop, old @shop))
+
+  // A batch is the whole number asked for, if that many are waiting and the doors are open.
+  claim if move is :let_in(count) and old @are_doors_open() {
+    @line.admitted == old @line.admitted + min(Int(count), old @line.waiting.size)
+  }
 
   // The gate's settings are the last that were asked for.
   claim @limit

@@ -2,6 +2,7 @@
 import ./costs { Costs, capacity }
 import ./habits
 import ./line { Shopper }
+import ./past { Past }
 
 // A payment is tried once a tick. If it hasn't got through after this many tries, the order is
 // lost.
@@ -27,7 +28,10 @@ pub type Shop {
   pub readonly just_looked: Int = 0,
   pub readonly orders: Int = 0,
   pub readonly failed: Int = 0,
+  // Every visit that has begun, in that order.
+  pub readonly visits: Past<Visit> = Past(),
 }
+  claim @visits.all().size == @entered
   // Everyone who came in is still inside, or has left in exactly one way.
   claim @entered == @browsing.size + @paying.size + @just_looked + @orders + @failed
 
@@ -46,18 +50,22 @@ pub fn Shop.enter(edit self, shoppers: [Shopper], now: Int) {
     visit.shopper == shoppers[place] and visit.since == now
   }
 
-  @browsing.append(shoppers.map(shopper => Visit {
+  claim @visits.all() == old @visits.all() + @browsing[old @browsing.size..]
+
+  visits = shoppers.map(shopper => Visit {
     shopper,
     since: now,
     until: now + habits.browse_ticks(shopper.ticket),
-  }))
+  })
 
+  @visits.add(visits)
+  @browsing.append(visits)
   @entered += shoppers.size
 }
 
 // Runs the tick that ends at `now`.
 pub fn Shop.run(edit self, now: Int, prices: Costs) -> Activity {
-  claim @entered == old @entered
+  claim @entered == old @entered and @visits.all() == old @visits.all()
   claim @orders == old @orders + result.orders and @failed == old @failed + result.failed
 
   finished_browsing = @finish_browsing(now, prices.buy_rate)
