@@ -5,16 +5,36 @@ import widgets/tooltips
 import ./commands
 import ./ledger
 import ./rehearsal
+import ./replay
+import ./report
+import ./sale { Sale }
+import ./shop { Shop }
 import ./views/debrief { Debrief }
 import ./views/feature_panel { FeaturePanel }
 import ./views/floor { Floor }
-import ./views/gate_panel { GatePanel }
+import ./views/gate_panel { GatePanel, LetInButton }
 import ./views/help { Help }
 import ./views/ledger_panel { LedgerPanel }
 import ./views/log_panel { LogPanel }
 import ./views/slowdown_panel { SlowdownPanel }
 import ./views/top_bar { TopBar }
 import ./views/wave_chart { WaveChart }
+
+// Only a press of one of the gate's batch buttons lets anyone in by hand.
+claim never uses rehearsal.let_in except [LetInButton]
+
+// There's no other way into the shop. The four after `let_in` have claims about whom they admit,
+// and the reports can't change the sale.
+claim never uses Shop.enter except [
+  rehearsal.let_in,
+  Sale.step,
+  rehearsal.make,
+  replay.rewound,
+  replay.moved_to,
+  report.hands_off,
+  report.without_gate,
+  report.appraise,
+]
 
 view Page() {
   <div class="app dark" on.keydown={commands.press(event)}>

@@ -4,6 +4,7 @@ import ./moves { Move }
 import ./nights { Night }
 import ./replay
 import ./sale { Sale, the_end }
+import ./shop { Shop }
 
 pub table Speed | times: Int {
   slow          | 10
@@ -38,11 +39,18 @@ pub live supposing = if not @sale.can_let_in() {
 
 pub fn consider(batch: Int) { @considered = batch }
 
-pub fn make(move: Move) -> Bool { @sale.make(move, :engineer) }
+pub fn make(move: Move) -> Bool {
+  // A batch ignores the limit, so it has to go through `let_in`, whose callers app.stet restricts.
+  proved require move is not :let_in(_)
+  claim before Sale.make(_, made, _) { made is not :let_in(_) }
+  claim never uses Shop.enter except [Sale.make]
+
+  @sale.make(move, :engineer)
+}
 
 // The journal is given the number that really came in, which may be fewer than the batch.
 pub fn let_in(batch: u16) {
-  _ = make(:let_in(u16(min(Int(batch), @sale.line.waiting.size))))
+  _ = @sale.make(:let_in(u16(min(Int(batch), @sale.line.waiting.size))), :engineer)
   @considered = 0
 }
 
@@ -79,12 +87,7 @@ pub fn start_over() {
   settle()
 }
 
-// Whatever the engineer has set up before opening carries over to the other night.
-pub fn choose_night(night: Night) {
-  var fresh = Sale(night)
-  for entry in @sale.journal { _ = fresh.make(entry.move, entry.actor) }
-  @sale = fresh
-}
+pub fn choose_night(night: Night) { @sale = replay.moved_to(@sale, night) }
 
 fn settle() {
   @is_running = false
@@ -93,6 +96,9 @@ fn settle() {
 
 task run_clock {
   run while @is_running
+
+  // The clock only plays ticks. It makes no move in the engineer's name.
+  claim never uses Sale.make except [Sale.step]
 
   var last_frame = await Window.next_frame()
   while not @sale.is_over() {

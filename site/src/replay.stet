@@ -22,7 +22,24 @@ fn by_engineer(tick: Int, move: Move) -> Entry { Entry { tick, actor: :engineer,
 
 // The sale as it stood at an earlier tick. The console and the night repeat their own moves.
 pub fn rewound(sale: Sale, tick: Int) -> Sale {
+  // Going back lets in no batch that the engineer didn't.
+  claim before Sale.make(_, move, _) {
+    move is not :let_in(_) or sale.journal.any(entry => entry.move == move)
+  }
+
   play(sale.night, sale.journal.filter(entry => entry.actor == :engineer), tick)
+}
+
+// Another night, about to open, with whatever the engineer had set up for this one.
+pub fn moved_to(sale: Sale, night: Night) -> Sale {
+  claim result.line.admitted == 0
+
+  var fresh = Sale(night)
+  for entry in sale.journal {
+    if entry.move is not :let_in(_) { _ = fresh.make(entry.move, entry.actor) }
+  }
+
+  fresh
 }
 
 // The same night with these features never switched off. Every other switch is tried just when it

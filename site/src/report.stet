@@ -12,6 +12,10 @@ pub fn outcome(sale: Sale) -> Outcome {
   Outcome { orders: sale.shop.orders, failed: sale.shop.failed, loads }
 }
 
+// The page gets only a rival's outcome, so it can't take up a sale that ignored the gate.
+pub fn hands_off(sale: Sale) -> Outcome { outcome(replay.hands_off(sale)) }
+pub fn without_gate(sale: Sale) -> Outcome { outcome(replay.without_gate(sale)) }
+
 // Adds to a saving what it was really worth, by comparing two nights that differ only in whether
 // its feature was kept on. It couldn't have been kept without what it needs, so both nights keep
 // those.

@@ -61,11 +61,16 @@ pub type Sale {
     }
   }
 
+  // Only a tick or a move admits anyone, even if another method is added.
+  claim every method except [step, run_until, make, admit] { @line.admitted == old @line.admitted }
+
 spec fn has_entered(shop: Shop, shopper: Shopper) -> Bool {
   any visit in shop.visits.all() { visit.shopper == shopper }
 }
 
 pub fn Sale.new(night: Night) -> Sale {
+  claim result.line.admitted == 0
+
   var sale = Sale { night }
   sale.update_line()
   sale
@@ -152,6 +157,8 @@ pub fn Sale.step(edit self) {
 
 // Plays on to this tick, or to the end of the sale if that comes first.
 pub fn Sale.run_until(edit self, tick: Int) {
+  claim never uses Shop.enter except [Sale.step]
+
   while @now < tick and not @is_over() { @step() }
 }
 

@@ -3,7 +3,6 @@ import icons { Icon }
 import ../clock
 import ../ledger
 import ../rehearsal
-import ../replay
 import ../report { Ending, Outcome }
 import ./ledger_panel { LedgerPanel }
 import ./log_panel { LogPanel }
@@ -19,9 +18,9 @@ pub view Debrief() {
   // Each replay takes a moment, so the page is given a turn between them.
   task replay_the_night {
     await sleep(20ms)
-    @hands_off = report.outcome(replay.hands_off(rehearsal.sale))
+    @hands_off = report.hands_off(rehearsal.sale)
     await sleep(20ms)
-    @without_gate = report.outcome(replay.without_gate(rehearsal.sale))
+    @without_gate = report.without_gate(rehearsal.sale)
     for index in 0..@savings.size {
       await sleep(20ms)
       @savings[index] = report.appraise(rehearsal.sale, @savings[index])

@@ -1,5 +1,6 @@
 import test_tabs { BrowserTab, css, wait }
 import ../helpers { open_console, time_shown }
+import ../replay
 import ../sale { Sale }
 
 with test_tabs

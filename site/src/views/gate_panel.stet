@@ -47,7 +47,8 @@ pub view GatePanel() {
 }
 
 view BatchButton(batch: Batch) {
-  <button
+  <LetInButton
+    count={batch.count}
     class="small"
     aria-label="Let in {batch.label}"
     disabled={not rehearsal.sale.can_let_in()}
@@ -55,10 +56,14 @@ view BatchButton(batch: Batch) {
     on.focus={rehearsal.consider(batch.count)}
     on.pointerleave={rehearsal.consider(0)}
     on.blur={rehearsal.consider(0)}
-    on.click={rehearsal.let_in(batch.count)}
   >
     {batch.label}
-  </button>
+  </LetInButton>
+}
+
+// A claim in app.stet lets this view alone admit people by hand, so keep it to this one handler.
+pub view LetInButton(count: u16, children: view(), ...button) {
+  <button ... on.click={rehearsal.let_in(count)}>children()</button>
 }
 
 data Words { title: Text, reason: Text }
