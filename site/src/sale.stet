@@ -2,7 +2,7 @@
 import ./autopilot
 import ./clock { closing_tick, ticks_a_minute }
 import ./costs { Costs, Slowdown, capacity }
-import ./features { Feature, Switchboard }
+import ./features { Feature, Switchboard, depends_on }
 import ./forecast { horizon, load_of_all, load_of_one }
 import ./gate
 import ./habits
@@ -215,6 +215,26 @@ pub fn Sale.make(edit self, move: Move, actor: Actor) -> Bool {
   // A batch is the whole number asked for, if that many are waiting and the doors are open.
   claim if move is :let_in(count) and old @are_doors_open() {
     @line.admitted == old @line.admitted + min(Int(count), old @line.waiting.size)
+  }
+
+  // While the sale lasts, a switch is refused only for a dependency, and no other move switches.
+  claim every other: Feature {
+    @board.is_on(other)
+      == if move is :switch(feature, on) and result and feature == other {
+        on
+      } else {
+        old @board.is_on(other)
+      }
+  }
+
+  claim if move is :switch(feature, on) and not result and not old @is_over() {
+    any other: Feature {
+      if on {
+        depends_on(feature, other) and not @board.is_on(other)
+      } else {
+        depends_on(other, feature) and @board.is_on(other)
+      }
+    }
   }
 
   // The gate's settings are the last that were asked for.

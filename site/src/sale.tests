@@ -71,3 +71,127 @@ test "the three rules hold whatever the engineer does" (night: Night, turns: Lis
     }
   }
 }
+
+// A plain line of tickets, each with the tick that it gives up at, to follow a sale with.
+data Watcher { waiting: List<(Int, Int)> = [], joined: Int = 0, shut_ticks: Int = 0 }
+
+fn Watcher.let_time_pass(edit self, night: Night, now: Int) {
+  if now >= 180 { return }
+  @waiting.retain(((_, gives_up_at)) => now < gives_up_at)
+  for _ in 0..night.arrivals(now) {
+    @joined += 1
+    @waiting.push((@joined, now + habits.patience(@joined)))
+  }
+}
+
+// Expects that the last `count` shoppers in the shop are those who were at the front.
+fn Watcher.see_admitted(edit self, sale: Sale, count: Size) {
+  newcomers = sale.shop.browsing[sale.shop.browsing.size - count..]
+  expect newcomers.map(visit => visit.shopper.ticket) == @waiting[..count].map(it => it.0)
+  @waiting.remove_range(0, count)
+}
+
+fn Watcher.make(edit self, edit sale: Sale, move: Move) {
+  entered = sale.shop.entered
+  _ = sale.make(move, :engineer)
+  asked = if move is :let_in(count) and sale.now < 180 { Int(count) } else { 0 }
+  expect sale.shop.entered - entered == min(asked, @waiting.size)
+  @see_admitted(sale, min(asked, @waiting.size))
+  expect_needs_met(sale.board)
+}
+
+fn Watcher.step(edit self, edit sale: Sale) {
+  (shop, board, pinned) = (copy sale.shop, copy sale.board, copy sale.pinned)
+  (now, prices) = (sale.now, plain_prices(sale))
+  sale.step()
+  count = sale.shop.entered - shop.entered
+  @see_admitted(sale, count)
+  @let_time_pass(sale.night, now + 1)
+  expect (sale.line.waiting.size, sale.line.joined) == (@waiting.size, @joined)
+
+  projected = forecast.with_newcomers(forecast.project(shop, now, prices), prices, count)
+  is_over_limit = projected.any(load => load > sale.limit * 100_000)
+  if is_over_limit { @shut_ticks += 1 }
+  expect count == 0 or not (is_over_limit or sale.is_held or now >= 180)
+  expect sale.history[now].prices() == prices
+
+  expect_needs_met(sale.board)
+  for feature in pinned { expect sale.board.is_on(feature) == board.is_on(feature) }
+}
+
+fn plain_prices(sale: Sale) -> Costs {
+  var page = 800, payment = 64_000, buy_rate = 633
+  for feature in Feature.all.filter(it => not sale.board.is_on(it)) {
+    page -= feature.page_cost
+    payment -= feature.payment_cost
+    buy_rate -= feature.appeal
+  }
+
+  if sale.slow_until.has(:bank) { payment = payment * 9 / 5 }
+  if sale.slow_until.has(:cache) { page = page * 5 / 2 }
+  if sale.slow_until.has(:failover) { (page, payment) = (page * 8 / 5, payment * 8 / 5) }
+  Costs { page, payment, buy_rate }
+}
+
+const needs: List<(Feature, Feature)> = [
+  (:photos, :reviews), (:videos, :photos), (:suggestions, :reviews), (:suggestions, :stock),
+  (:bundles, :suggestions), (:delivery, :stock), (:gift_wrap, :delivery),
+]
+
+fn expect_needs_met(board: Switchboard) {
+  expect needs.all(((feature, needed)) => board.is_on(needed) or not board.is_on(feature))
+}
+
+// Plays a night to its very end, making each move at its tick and checking every tick and move.
+// Returns how many ticks began over the limit.
+fn watch(night: Night, moves: [(Int, Move)]) -> Int {
+  var sale = Sale(night), watcher = Watcher {}
+  watcher.let_time_pass(night, 0)
+  while not sale.is_over() {
+    for (tick, move) in moves {
+      if tick == sale.now { watcher.make(edit sale, move) }
+    }
+
+    watcher.step(edit sale)
+    expect sale.now <= 180 + 35
+  }
+
+  watcher.shut_ticks
+}
+
+test "the three rules hold through each night's own trouble" {
+  expect watch(each(Night.lanterns, :shout_out, :gremlins), []) > 0
+}
+
+// Drawn numbers tend to be small, so they're counted from the ticks at which something happens.
+type Occasion = opening | first_wave | patience_ends | trouble | late | closing
+
+table tick_of(occasion: Occasion) -> Int {
+  :opening       => 0
+  :first_wave    => 15
+  :patience_ends => 29
+  :trouble       => 58
+  :late          => 124
+  :closing       => 176
+}
+
+test "the three rules hold all night, whenever the engineer acts" (
+  night: Night,
+  turns: List<(Occasion, u8, Move)>,
+) {
+  set_time_limit(120s)
+  _ = watch(night, turns.map(((occasion, delay, move)) => (tick_of(occasion) + delay % 32, move)))
+}
+
+test "the three rules hold when everything happens at once, and around closing time" {
+  var moves: List<(Int, Move)> = [(0, :set_limit(100)), (10, :hold_gate(true))]
+  for tick in [60, 178] {
+    moves.push((tick, :hold_gate(false)))
+    for slowdown in Slowdown.all { moves.push((tick, :slow(slowdown, true))) }
+    moves.push((tick + 1, :let_in(1500)))
+    moves.push((tick + 2, :let_in(1500)))
+    moves.push((tick + 2, :set_limit(50)))
+  }
+
+  expect watch(each(Night.lanterns, :shout_out, :gremlins), moves) > 30
+}
