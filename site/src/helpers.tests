@@ -1,4 +1,5 @@
 import test_tabs { BrowserTab, css, open_tab }
+import ./moves { Move }
 import ./sale { Sale }
 
 pub fn play(edit sale: Sale, ticks: Int) {
@@ -22,3 +23,26 @@ pub fn figure(tab: BrowserTab, name: Str) -> List<Text> {
 }
 
 pub fn time_shown(tab: BrowserTab) -> Text { tab.texts(css(".clock time")).join("") }
+
+// A page and a plain sale that are given the same moves, so that one can be read against the other.
+pub data Twins { tab: BrowserTab, sale: Sale }
+
+pub fn open_twins() -> Twins { Twins { tab: open_console(), sale: Sale(:lanterns) } }
+
+pub fn Twins.click(edit self, label: Str, move: Move) {
+  @tab.click(label)
+  expect @sale.make(move, :engineer)
+}
+
+pub fn Twins.step(edit self, ticks: Int) {
+  step(@tab, ticks)
+  play(edit @sale, ticks)
+}
+
+pub fn has_class(tab: BrowserTab, selector: Str, class: Str) -> Bool {
+  expect tab.count(css(selector)) == 1
+  tab.count(css("{selector}.{class}")) == 1
+}
+
+// A load in whole percent of capacity, rounded up, worked out apart from the page's own code.
+pub fn percent_text(load: Int) -> Text { "{(load + 99_999) / 100_000}%" }

@@ -1,5 +1,5 @@
 import test_tabs { BrowserTab, css, wait }
-import ../helpers { figure, open_console, play, step }
+import ../helpers { Twins, figure, has_class, open_console, open_twins, percent_text, play, step }
 import ../sale { Sale }
 
 with test_tabs
@@ -55,4 +55,67 @@ test "in an overload, each figure is the one that its name says" {
   expect figure(tab, "Browsing")[1] == "{shop.just_looked.with_commas()} left without buying"
   expect figure(tab, "Checkout load")[1] == "{shop.paying.size} stuck paying"
   expect figure(tab, "Orders")[1] == "{shop.failed.with_commas()} payments failed"
+}
+
+fn expect_figures(twins: Twins) {
+  (tab, sale) = (twins.tab, twins.sale)
+  (line, shop) = (sale.line, sale.shop)
+  load = if sale.is_over() { 0 } else { sale.history[sale.now - 1].activity.load }
+  expect tab.texts(css(".figures .value")) == [
+    line.waiting.size.with_commas(),
+    "{(sale.allowance() * 6).with_commas()}/min",
+    shop.browsing.size.with_commas(),
+    percent_text(load),
+    shop.orders.with_commas(),
+  ]
+
+  expect has_class(tab, "[data-figure='Checkout load'] .note", "danger") == (load > 10_000_000)
+  expect has_class(tab, "[data-figure=Orders] .note", "danger") == (shop.failed > 0)
+}
+
+test "the figures follow every tick into an overload and out of it" {
+  set_time_limit(120s)
+  var twins = open_twins()
+  twins.click("The console may switch them", :use_autopilot(false))
+  twins.step(24)
+  twins.click("Inject Slow bank", :slow(:bank, true))
+  for _ in 0..24 {
+    twins.step(1)
+    expect_figures(twins)
+  }
+
+  expect twins.tab.is_visible("A dot is 5 shoppers. A lantern is 100 orders.")
+
+  // By now some have given up, so the next ticket isn't just one more than the number let in.
+  line = twins.sale.line
+  expect twins.sale.shop.failed > 0 and twins.sale.shop.paying.is_empty()
+  expect line.waiting[0].ticket > line.admitted + 1
+  expect figure(twins.tab, "Admitting")[1]
+    == "Next is ticket {line.waiting[0].ticket.with_commas()}"
+}
+
+test "after closing there's no wait and no next ticket, and at the end there's no load" {
+  set_time_limit(120s)
+  var twins = open_twins()
+  twins.tab.click("Skip to the end")
+  twins.tab.click("Go back a minute")
+  play(edit twins.sale, 204)
+  expect twins.tab.is_visible("Lantern Night · closed, last orders")
+  expect figure(twins.tab, "Waiting") == ["35", "3,043 gave up"]
+  expect figure(twins.tab, "Admitting") == ["0/min", "The doors are closed"]
+  expect twins.tab.is_disabled("Limit on projected load")
+  while not twins.sale.is_over() {
+    twins.step(1)
+    expect_figures(twins)
+  }
+
+  expect twins.sale.history[209].activity.load > 0
+}
+
+test "an empty line has no wait and no next ticket" {
+  tab = open_console()
+  step(tab, 2)
+  tab.click("Let in Everyone")
+  expect figure(tab, "Waiting") == ["0", "Longest wait 0s · 0 gave up"]
+  expect figure(tab, "Admitting") == ["0/min", "Nobody is in line"]
 }

@@ -1,5 +1,5 @@
 import test_tabs { BrowserTab, css, wait }
-import ../helpers { figure, open_console, step, time_shown }
+import ../helpers { figure, has_class, open_console, step, time_shown }
 
 with test_tabs
 
@@ -98,4 +98,36 @@ test "a batch that had the focus when the sale ended isn't still previewed after
   wait(31s)
   tab.press("b")
   expect time_shown(tab) == "20:29:00" and tab.count(css(".supposed")) == 0
+}
+
+// Whether the verdict is lit as open, and whether it's lit as an alarm.
+fn lamps(tab: BrowserTab) -> (Bool, Bool) {
+  (has_class(tab, ".verdict", "open"), has_class(tab, ".verdict", "alarm"))
+}
+
+// In a failover, 1,000 shoppers peak at 69.7% of capacity, and one more a tick would add 0.5%.
+test "the gate tells being over the limit from being at it, and from being held" {
+  tab = open_console()
+  expect lamps(tab) == (true, false)
+  tab.click("Hold the gate")
+  expect lamps(tab) == (false, false)
+  tab.click("Release the gate")
+  tab.click("Inject Database failover")
+  tab.click("Let in 1,000")
+  tab.type("Limit on projected load", "70")
+  expect verdict_shown(tab) == ["Shut: at the limit", "There's no room until the wave passes."]
+  expect lamps(tab) == (false, false)
+  tab.type("Limit on projected load", "69")
+  expect verdict_shown(tab)
+    == ["Shut: over the limit", "The projection peaks at 70%, and the limit is 69%."]
+  expect lamps(tab) == (false, true) and tab.texts(css("label.limit strong")) == ["69%"]
+}
+
+test "going back a minute puts the limit's slider back" {
+  tab = open_console()
+  tab.type("Limit on projected load", "60")
+  step(tab, 1)
+  tab.type("Limit on projected load", "95")
+  tab.click("Go back a minute")
+  expect tab.value("Limit on projected load") == "60"
 }
