@@ -19,6 +19,8 @@ test "the clock runs at the chosen speed, and stands still while paused" {
   wait(5s)
   expect time_shown(tab) == "20:03:00"
   expect tab.is_visible("Lantern Night · closes in 27m")
+  expect tab.texts(css(".segmented [aria-pressed=true]")) == ["60×"]
+  expect ["value", "max"].map(name => tab.attribute(css("progress"), name) else "") == ["18", "180"]
 }
 
 // With every feature on, a visit costs about 55,000 of the 8,500,000 that the limit allows in a
@@ -114,4 +116,16 @@ test "each night keeps its best result, through a worse one and a reload" {
   tab.reload()
   expect tab.texts(css("label:has(.best) strong")) == ["Gremlins"]
   expect tab.texts(css(".best")) == ["Best 14,496"]
+}
+
+test "a better result replaces a night's best" {
+  set_time_limit(120s)
+  tab = open_console()
+  tab.click("Hold the gate")
+  tab.click("Skip to the end")
+  tab.click("Rehearse again")
+  expect tab.texts(css(".best")) == ["Best 0"]
+  tab.click("Skip to the end")
+  tab.click("Rehearse again")
+  expect tab.texts(css(".best")) == ["Best 18,193"]
 }

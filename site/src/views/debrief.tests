@@ -1,5 +1,5 @@
 import test_tabs { BrowserTab, css, wait }
-import ../helpers { open_console, time_shown }
+import ../helpers { open_console, open_twins, percent_text, time_shown }
 import ../replay
 import ../sale { Sale }
 
@@ -21,6 +21,14 @@ test "a night with no moves ties with the console, and accounts for everyone" {
   expect tab.is_visible("Where all 34,360 went")
   endings = tab.texts(css(".endings dd")).map(text => number(text))
   expect endings == [18_193, 34_360 - 18_193 - 3043 - 35, 0, 3043, 35]
+  expect tab.texts(css(".endings dt")) == [
+    "Ordered",
+    "Left without buying",
+    "Payment failed",
+    "Gave up waiting",
+    "Still in line at closing",
+  ]
+  expect tab.count(css(".run:first-child .danger")) == 0
   expect tab.attribute(css("[data-ending=ordered]"), "style") == "--share: 52%;"
 }
 
@@ -57,6 +65,10 @@ test "a sacrifice that made room that nobody used is shown as a loss" {
   tab.click("Coupons")
   finish(tab)
   expect tab.texts(css(".savings tbody :is(td, th)"))[4..] == ["70", "0", "−69"]
+  expect tab.texts(css(".savings thead th")) == [
+    "Feature", "Off for", "Load saved", "Room made", "Buyers put off", "Failures avoided",
+    "Orders saved",
+  ]
 }
 
 test "giving up the minor features from the start beats the console" {
@@ -97,4 +109,42 @@ test "a lone sacrifice is credited with the failures that a night without it has
   avoided = failed_before - number(tab.texts(css("[data-ending=failed] dd"))[0])
   shown = tab.texts(css(".savings tbody :is(td, th)"))[5]
   expect avoided != 0 and number(shown.replace("−", "-")) == avoided
+}
+
+test "each run's chart and figures are its own, and the rivals meet an injected slowdown too" {
+  set_time_limit(120s)
+  var twins = open_twins()
+  twins.click("Let in 1,000", :let_in(1000))
+  twins.step(20)
+  twins.click("Inject Database failover", :slow(:failover, true))
+  finish(twins.tab)
+  twins.sale.run_until(999)
+
+  // The rivals are played here by hand, and not by replay.stet.
+  var alone = Sale(:lanterns), open = Sale(:lanterns)
+  _ = open.make(:use_autopilot(false), :engineer)
+  for tick in 0..250 {
+    _ = open.make(:let_in(60_000), :engineer)
+    if tick == 20 {
+      _ = alone.make(:slow(:failover, true), :engineer)
+      _ = open.make(:slow(:failover, true), :engineer)
+    }
+
+    alone.step()
+    open.step()
+  }
+
+  tab = twins.tab
+  for index, sale in [twins.sale, alone, open] {
+    (run, shop) = (".run:nth-child({index + 1})", sale.shop)
+    highest = sale.history.map(sample => sample.activity.load).max() else 0
+    expect tab.texts(css("{run} p"))
+      == ["{shop.orders.with_commas()} ordered", "{shop.failed.with_commas()} failed"]
+    expect tab.count(css("{run} .danger")) == min(shop.failed, 1)
+    expect tab.name_of(css("{run} svg")) == "Load peaked at {percent_text(highest)}"
+    expect tab.attribute(css("{run} svg"), "viewBox") == "0 0 {sale.now} 200"
+    expect tab.attribute(css("{run} .capacity"), "d") == "M0 100H{sale.now}"
+  }
+
+  expect tab.texts(css(".run h3")) == ["Your night", "The console on its own", "No waiting room"]
 }

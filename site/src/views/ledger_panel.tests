@@ -29,3 +29,14 @@ test "coupons put off 70 of 1,000 shoppers, as the estimate says" {
   orders = tab.texts(css("[data-figure=Orders] .value"))[0].to_int() else 0
   expect (orders - (633 - 70)).abs() <= 2
 }
+
+// Videos would cost 7,000 * 130 * 2.5 = 2,275,000 a tick, and a visit without them about 70,500.
+test "a large saving is shown in full" {
+  tab = open_console()
+  tab.click("Inject Cold cache")
+  tab.click("Review videos")
+  tab.click("Let in Everyone")
+  step(tab, 1)
+  expect tab.texts(css(".savings tbody :is(td, th)"))
+    == ["Review videos", "10s", "22.7%", "32 visits", "0"]
+}

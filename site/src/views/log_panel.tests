@@ -29,3 +29,30 @@ test "the log counts those who were really let in" {
   tab.click("Let in Everyone")
   expect tab.texts(css(".log span")) == ["You let in 6,750 by hand.", "You let in 250 by hand."]
 }
+
+test "every kind of move has its own line, and only a slider's steps in one tick are merged" {
+  tab = open_console()
+  tab.click("Hold the gate")
+  tab.type("Limit on projected load", "70")
+  step(tab, 1)
+  tab.type("Limit on projected load", "60")
+  for label in [
+    "Release the gate", "Inject Slow bank", "End Slow bank", "The console may switch them",
+    "The console may switch them", "Coupons", "Hand Coupons back to the console",
+  ] {
+    tab.click(label)
+  }
+
+  expect tab.texts(css(".log span")).reversed() == [
+    "You held the gate.",
+    "You set the limit to 70%.",
+    "You set the limit to 60%.",
+    "You released the gate.",
+    "You injected: Slow bank.",
+    "You ended: Slow bank.",
+    "You stopped the console switching features.",
+    "You let the console switch features.",
+    "You switched Coupons off.",
+    "You handed Coupons back to the console.",
+  ]
+}

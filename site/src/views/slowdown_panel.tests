@@ -29,3 +29,16 @@ test "a slowdown ends by itself after three minutes, and a night brings its own"
   step(tab, 12)
   expect tab.texts(css("li.active strong")) == ["Cold cache · 3m left"]
 }
+
+test "each slowdown says what it does, and its bar runs down" {
+  tab = open_console()
+  expect tab.texts(css("[aria-label=Slowdowns] small")) == [
+    "Each lasts 3m",
+    "Payments cost 80% more",
+    "Pages cost 2.5 times as much",
+    "Everything costs 60% more",
+  ]
+  tab.click("Inject Cold cache")
+  step(tab, 6)
+  expect tab.attribute(css("li.active"), "style") == "--left: 66%;"
+}

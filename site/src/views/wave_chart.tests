@@ -1,5 +1,5 @@
 import test_tabs { BrowserTab, css }
-import ../helpers { open_console, step }
+import ../helpers { has_class, open_console, open_twins, percent_text, step }
 
 with test_tabs
 
@@ -42,4 +42,74 @@ test "the chart keeps seven minutes, and marks a slowdown and its overload" {
   expect tab.count(css(".bar.slowed.over")) == 2
   expect tip(tab, 1)?.starts_with("20:04:30") == true
     and tip(tab, 42)?.starts_with("20:11:20") == true
+}
+
+fn style(tab: BrowserTab, selector: Str) -> Text { tab.attribute(css(selector), "style") else "" }
+
+// Expects an element to be as tall as `part` is of `whole`, to a tenth of a percent.
+fn expect_height(tab: BrowserTab, selector: Str, part: Int, whole: Int) {
+  shown = style(tab, selector).replace("height: ", "").replace("%;", "").to_float() else -1.0
+  expect (shown - F64(part) * 100.0 / F64(max(whole, 1))).abs() < 0.051
+}
+
+test "each past bar has its own tick's load, prices and admissions" {
+  set_time_limit(120s)
+  var twins = open_twins()
+  twins.click("The console may switch them", :use_autopilot(false))
+  twins.step(18)
+  twins.click("Inject Cold cache", :slow(:cache, true))
+  twins.step(4)
+  twins.click("End Cold cache", :slow(:cache, false))
+  twins.step(2)
+
+  // No load passes 125% of capacity, so that's the chart's top.
+  (tab, history) = (twins.tab, twins.sale.history)
+  expect history.all(sample => sample.activity.load < 12_500_000)
+  for index, sample in history {
+    (bar, load) = (".bar:nth-child({index + 1})", sample.activity.load)
+    page_cost = if 18 <= index < 22 { 2000 } else { 800 }
+    expect style(tab, bar) == "grid-column: {42 - 24 + index + 1};"
+    expect tip(tab, index + 1)?.ends_with(" · {percent_text(load)}") == true
+    expect_height(tab, "{bar} > div", load, 12_500_000)
+    expect_height(tab, "{bar} i", sample.activity.browsing * page_cost, load)
+    expect_height(tab, ".axis > :nth-child({index + 1}) i", sample.admitted, 400)
+    expect has_class(tab, bar, "slowed") == (page_cost == 2000)
+    expect has_class(tab, bar, "over") == (load > 10_000_000)
+  }
+}
+
+// 2,000 shoppers cost 87.2% of capacity after 17 ticks, 85.0% after 16 and 86.4% after 18.
+test "a projection turns red above the limit, though it's under capacity" {
+  tab = open_console()
+  tab.click("Let in 1,000")
+  expect tab.count(css(".bar.over")) == 0 and not has_class(tab, ".peak", "danger")
+  tab.click("Let in 1,000")
+  expect tab.count(css(".bar.over")) == 2 and has_class(tab, ".peak", "danger")
+  expect has_class(tab, ".bar:nth-child(17)", "over")
+}
+
+// With a slow bank, one shopper's load peaks at 0.587 * 800 + 0.096 * 0.633 * 115,200 = 7,471.
+test "a batch's wave stands on top of those inside, at present prices, and the chart grows to fit" {
+  tab = open_console()
+  tab.click("Inject Slow bank")
+  tab.click("Let in 1,000")
+  tab.hover("Let in 250")
+  expect tab.texts(css(".supposed")) == ["If 250 came in now: 94%"]
+  expect_height(tab, ".bar:nth-child(17) b", 1250 * 7471, 12_500_000)
+  tab.hover("Let in Everyone")
+  expect tab.texts(css(".supposed")) == ["If 6,000 came in now: 523%"]
+  expect_height(tab, ".bar:nth-child(17) b", 7000 * 7471, 52_500_000)
+  expect_height(tab, ".bar:nth-child(17) > div", 1000 * 7471, 52_500_000)
+}
+
+test "the chart stays tall enough for an overload that has passed" {
+  var twins = open_twins()
+  twins.click("Hold the gate", :hold_gate(true))
+  twins.click("Let in Everyone", :let_in(7000))
+  twins.step(30)
+  highest = twins.sale.history.map(sample => sample.activity.load).max() else 0
+  top = highest.ceil_div(2_500_000) * 2_500_000
+  at = twins.sale.history.find_where(sample => sample.activity.load == highest) else 0
+  expect highest > 20_000_000 and twins.sale.projection().all(load => load < 10_000_000)
+  expect_height(twins.tab, ".bar:nth-child({at + 1}) > div", highest, top)
 }
