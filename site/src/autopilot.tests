@@ -1,4 +1,5 @@
 import ./helpers { play }
+import ./nights { Night }
 
 // Each switch that the console has made, and the tick that it made it at.
 fn switches(sale: Sale) -> List<(Int, Feature, Bool)> {
@@ -55,4 +56,26 @@ test "major features come back under a high limit too, though the line is still 
   play(edit sale, 120)
   expect sale.longest_wait() > short_wait
   expect [Feature.reviews, :coupons, :stock].all(feature => sale.board.is_on(feature))
+}
+
+test "a minor feature comes back while the line is short" {
+  var sale = Sale(:shout_out)
+  expect sale.make(:switch(:videos, false), :engineer) and sale.make(:hand_back(:videos), :engineer)
+  play(edit sale, 6)
+  expect switches(sale) == [(6, :videos, true)]
+}
+
+test "no feature is brought back into an overload, even under the highest limit" {
+  var sale = Sale(each(Night.lanterns, :shout_out, :gremlins)), returns = 0
+  _ = sale.make(:set_limit(100), :engineer)
+  while not sale.is_over() {
+    sale.step()
+    if switches(sale).last() is some((tick, _, true)) and tick == sale.now {
+      returns += 1
+      projected = forecast.project(sale.shop, sale.now, costs.of_shop(sale.board))
+      expect projected.all(load => load < capacity)
+    }
+  }
+
+  expect returns > 0
 }

@@ -50,3 +50,43 @@ test "the rivals face the engineer's slowdowns, and none of their other moves" {
   open = without_gate(sale)
   expect open.line.admitted == open.line.joined and open.shop.failed > 5000
 }
+
+// Spreads the moves over the whole night, and stops at `until`.
+fn played_until(night: Night, turns: [(Move, u8)], until: Int) -> Sale {
+  var sale = Sale(night), tick = 0
+  for (move, pause) in turns {
+    tick += pause % 8 * 6
+    if tick > until { break }
+    sale.run_until(tick)
+    _ = sale.make(move, :engineer)
+  }
+
+  sale.run_until(until)
+  sale
+}
+
+// If a replay drifted, the debrief would credit the drift to a sacrifice.
+test "a whole night replays exactly, and can be gone back into" (
+  night: Night,
+  turns: List<(Move, u8)>,
+  ticks_back: u8,
+) {
+  set_time_limit(120s)
+  sale = played_until(night, turns, the_end)
+  expect keeping(sale, []).history == sale.history
+  tick = max(sale.now - ticks_back, 0)
+  expect rewound(sale, tick) == played_until(night, turns, tick)
+}
+
+test "another night keeps the settings, but not a batch that was let in" {
+  sale = played(:lanterns, [(:set_limit(60), 0), (:let_in(9), 0), (:switch(:coupons, false), 0)])
+  expect moved_to(sale, :gremlins)
+    == played(:gremlins, [(:set_limit(60), 0), (:switch(:coupons, false), 0)])
+}
+
+test "a kept feature stays on, though the engineer told the console that it may switch" {
+  var sale = played(:lanterns, [(:use_autopilot(false), 1), (:use_autopilot(true), 0)])
+  sale.run_until(the_end)
+  expect sale.history.any(sample => not sample.board.is_on(:videos))
+  expect keeping(sale, [:videos]).history.all(sample => sample.board.is_on(:videos))
+}

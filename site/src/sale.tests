@@ -31,6 +31,14 @@ test "a slowdown shuts the gate at once, and ends after three minutes" {
   expect sale.slowdowns().is_empty()
 }
 
+test "a slowdown that strikes while it's already under way lasts three minutes more" {
+  var sale = Sale(:gremlins)
+  play(edit sale, 25)
+  expect sale.make(:slow(:cache, true), :engineer)
+  play(edit sale, 35)
+  expect sale.history.count(sample => sample.slowdowns == [:cache]) == 5 + 18
+}
+
 test "the engineer can let people in past the limit, but the console then waits" {
   var sale = Sale(:lanterns)
   expect sale.make(:let_in(3000), :engineer)

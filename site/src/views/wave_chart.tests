@@ -113,3 +113,17 @@ test "the chart stays tall enough for an overload that has passed" {
   expect highest > 20_000_000 and twins.sale.projection().all(load => load < 10_000_000)
   expect_height(twins.tab, ".bar:nth-child({at + 1}) > div", highest, top)
 }
+
+test "the admissions strip is cut off when the gate is at its widest" {
+  tab = open_console()
+  tab.type("Limit on projected load", "100")
+  for label in ["Reviews", "Live stock"] {
+    tab.click(label)
+    tab.click("Switch the whole chain off")
+  }
+
+  tab.click("Coupons")
+  step(tab, 1)
+  expect (tab.texts(css("[data-figure=Browsing] .value"))[0].to_int() else 0) > 400
+  expect style(tab, ".axis > :first-child i") == "height: 100%;"
+}
