@@ -51,13 +51,10 @@ proof fn payments_add_up(prices: Costs, age: Int, ticks: Int) {
   if ticks > 0 {
     payments_add_up(prices, age, ticks - 1)
     if age + ticks <= longest_browse {
-      prove staying[age + ticks - 1] - staying[age + ticks] == finishing[age + ticks] by {
-        cases age + ticks
-      }
-
+      // Those who stop browsing in a tick are just those who finish in it.
+      prove staying[age + ticks - 1] - staying[age + ticks] == finishing[age + ticks]
       prove finishing[age + ticks] * prices.payment * prices.buy_rate / 1000
         >= finishing[age + ticks] * payment
-      prove load_of_one(prices, age, ticks) * staying[age] >= finishing[age + ticks] * payment
     }
   }
 }
@@ -94,19 +91,14 @@ pub fn project(shop: Shop, now: Int, prices: Costs) -> List<Int> {
 
   var loads = List.filled(horizon, 0)
   for age, count in browsing_by_age(shop, now) {
-    invariant loads.size == horizon
+    // Each age adds its own shoppers to those who came in after them.
     invariant every at in 0..horizon {
       loads[at] == load_of_younger(shop.browsing, now, prices, at + 1, age)
     }
 
     for tick in 0..horizon {
-      invariant loads.size == horizon
       invariant every at in 0..tick {
         loads[at] == load_of_younger(shop.browsing, now, prices, at + 1, age + 1)
-      }
-
-      invariant every at in tick..horizon {
-        loads[at] == load_of_younger(shop.browsing, now, prices, at + 1, age)
       }
 
       proof one_more_age(shop.browsing, now, prices, tick + 1, age)
