@@ -23,13 +23,29 @@ Your best result on each night is kept in the browser. A rehearsal that's under 
 
 ## The rules, and what's proved
 
-1. **Shoppers are admitted in the order they joined.** It's proved that the line stays in that order, that admitting takes exactly its front, and that nobody who is still waiting has been passed over. That covers admissions by hand too. A shopper who gives up just leaves the line. (`line.stet`)
-2. **Nobody new is admitted automatically while the projected checkout load exceeds its limit.** It's proved that no tick admits anyone while any part of the projection is over the limit, or while the gate is held, and that the only other move that admits anyone is letting them in by hand. It's also proved that the projection stays within the limit once the newcomers' expected load is added to it. That the projection is right, and that the console keeps checkout busy, are only tested. (`sale.stet`, `gate.stet`)
-3. **A feature is never switched off while another running feature depends on it.** It's proved that whatever a running feature depends on is running too, whoever does the switching, and that a switch is refused only when it would break that. (`features.stet`)
+**1. Shoppers are admitted in the order they joined.** (`line.stet`, `shop.stet`, `sale.stet`)
 
-It's also proved that the debrief's five endings add up to the number who joined. (`report.stet`)
+- Proved: over a whole sale, shoppers enter the shop in the order they joined, by hand too. Nobody is sent away before their patience has run out, and nobody gets in ahead of someone who joined earlier and hadn't yet given up.
+- Only tested: who turns up, and how much patience each is given.
 
-Everything else is only tested: the shoppers' behavior, which features the console chooses, the savings, the replays, and all that the page shows. Panics aren't ruled out by proof.
+**2. Nobody new is admitted automatically while the projected checkout load exceeds its limit.** (`sale.stet`, `gate.stet`, `forecast.stet`, `app.stet`)
+
+- Proved of a tick: it admits nobody while any part of the projection is over the limit, or while the gate is held. If it does admit anyone, the projection of the shop with them inside is within the limit. It never changes the limit or releases the gate.
+- Proved of the projection: it's the sum of what the odds say each browsing shopper will cost, and one more try for each stuck payment. No browsing shopper counts for nothing, and the whole of their likely payment is in it.
+- Proved of the page: only a press of a batch button lets anyone in by hand, and the running clock makes no move of its own. Changing the night lets nobody in, and going back lets in no batch of a size that isn't in the log.
+- Only tested: that the prices follow the features and slowdowns, that the crowd keeps to the odds, that going back repeats each batch once and at its own time, and that the console admits anyone at all and keeps checkout busy. The proof of the page trusts the three-line view `LetInButton` to act only on a press.
+
+**3. A feature is never switched off while another running feature depends on it.** (`features.stet`, `sale.stet`)
+
+- Proved: whatever a running feature depends on is running too, whoever does the switching. While the sale lasts, a switch is refused only when it would break that.
+- The dependencies are proved to be just these. Review photos need Reviews, and Review videos need Review photos. Suggestions need Reviews and Live stock, and Bundles need Suggestions. Delivery dates need Live stock, and Gift wrap needs Delivery dates.
+- Only tested: the locks, the reasons for a refusal, and switching a whole chain.
+
+It's also proved that the debrief's five endings add up to the number who joined, but only tested that each has the right label and figure. (`report.stet`)
+
+The proofs are about calls that return, so they don't rule out a panic. Indexes, sums and preconditions that the compiler can't prove are checked at run time. Stet's claims about pages are experimental.
+
+Everything else is only tested: the shoppers' behavior, which features the console chooses, the savings, the replays, and all that the page shows. Tests also check the three rules at every tick of whole nights, with drawn moves, through each night's trouble and past closing time. The floor's picture is only sampled at a few points.
 
 **The projection is an expectation, and a real tick can be well off it.** On the three nights with no moves, looking one tick or three minutes ahead while prices stay the same, it misses by about 3% of capacity on average, and by up to 15%. It leans neither way. So under the usual limit of 85%, the real load reaches 96% with nothing going wrong, and under a limit of 95% it can pass capacity.
 
@@ -49,6 +65,7 @@ In site/src, the rules are plain functions with no page in them.
 | Files | What they do |
 |-|-|
 | `line`, `gate`, `features` | keep the three rules |
+| `past` | keeps lists that only the proofs read |
 | `nights`, `habits`, `costs`, `shop`, `clock` | simulate the crowd and the shop |
 | `forecast`, `autopilot` | project the wave, and choose sacrifices |
 | `sale`, `moves` | put those together, a tick or a move at a time |
