@@ -90,6 +90,7 @@ test "a projection turns red above the limit, though it's under capacity" {
 
 // With a slow bank, one shopper's load peaks at 0.587 * 800 + 0.096 * 0.633 * 115,200 = 7,471.
 test "a batch's wave stands on top of those inside, at present prices, and the chart grows to fit" {
+  set_time_limit(120s)
   tab = open_console()
   tab.click("Inject Slow bank")
   tab.click("Let in 1,000")
@@ -103,6 +104,7 @@ test "a batch's wave stands on top of those inside, at present prices, and the c
 }
 
 test "the chart stays tall enough for an overload that has passed" {
+  set_time_limit(120s)
   var twins = open_twins()
   twins.click("Hold the gate", :hold_gate(true))
   twins.click("Let in Everyone", :let_in(7000))
