@@ -79,3 +79,12 @@ test "no feature is brought back into an overload, even under the highest limit"
 
   expect returns > 0
 }
+
+// The night's failover ends at tick 90. A slow bank alone leaves the projection at 65%.
+test "no feature is given up for a slowdown that has just ended" {
+  var sale = Sale(:gremlins)
+  play(edit sale, 89)
+  expect sale.make(:slow(:bank, true), :engineer) and sale.board.is_on(:coupons)
+  play(edit sale, 1)
+  expect sale.slowdowns() == [:bank] and sale.board.is_on(:coupons)
+}
