@@ -61,6 +61,9 @@ pub type Sale {
     }
   }
 
+  // Nothing that reads a sale finds a slowdown whose time is up.
+  claim every _, until in @slow_until { @now < until }
+
   // Only a tick or a move admits anyone, even if another method is added.
   claim every method except [step, run_until, make, admit] { @line.admitted == old @line.admitted }
 
