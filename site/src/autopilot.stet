@@ -42,9 +42,10 @@ fn sacrifice(sale: Sale, candidates: [Feature]) -> Choice? {
   Choice { feature: best, on: false }
 }
 
-// Brings back the most missed of the features that there's room for.
+// Brings back the most missed of the features that there's room for, once a whole tick has passed
+// with no slowdown.
 fn restore(sale: Sale) -> Choice? {
-  if not sale.slowdowns().is_empty() { return none }
+  if not (try sale.history.last()).slowdowns.is_empty() { return none }
   is_line_short = sale.longest_wait() <= short_wait
   candidates = switchable(sale, true)
     .filter(feature => (is_line_short or not is_minor(feature)) and has_room_for(sale, feature))

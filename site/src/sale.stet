@@ -150,12 +150,12 @@ pub fn Sale.step(edit self) {
   if @is_over() { return }
   admitted = @allowance()
   @admit(admitted)
-  @now += 1
-  activity = @shop.run(@now, @prices())
+  activity = @shop.run(@now + 1, @prices())
   @history.push(Sample { admitted, board: @board, slowdowns: @slowdowns(), activity })
+  @advance_clock()
   @update_line()
   @run_autopilot()
-  @update_slowdowns()
+  @start_trouble()
 }
 
 // Plays on to this tick, or to the end of the sale if that comes first.
@@ -175,6 +175,12 @@ fn Sale.admit(edit self, count: Size) {
   }
 
   @shop.enter(@line.admit(count), @now)
+}
+
+fn Sale.advance_clock(edit self) {
+  now = @now + 1
+  @now = now
+  @slow_until.retain((_, until) => until > now)
 }
 
 fn Sale.update_line(edit self) {
@@ -199,12 +205,11 @@ fn Sale.run_autopilot(edit self) {
   }
 }
 
-fn Sale.update_slowdowns(edit self) {
+// This comes after the console's turn, so it has no more warning than of an injected slowdown.
+fn Sale.start_trouble(edit self) {
   claim keeps_gate_and_crowd(old self, self)
 
-  now = @now
-  @slow_until.retain((_, until) => until > now)
-  if mishap(@night, now) is some(slowdown) { _ = @make(:slow(slowdown, true), :fate) }
+  if mishap(@night, @now) is some(slowdown) { _ = @make(:slow(slowdown, true), :fate) }
 }
 
 // Makes a move and notes it in the journal. Returns false, and changes nothing, if it's refused.
