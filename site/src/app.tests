@@ -129,3 +129,12 @@ test "a better result replaces a night's best" {
   tab.click("Rehearse again")
   expect tab.texts(css(".best")) == ["Best 18,193"]
 }
+
+test "the gate stays held, though the key was pressed long enough to repeat" {
+  tab = open_console()
+  tab.key_down("h")
+  tab.key_repeat("h")
+  tab.key_up("h")
+  step(tab, 1)
+  expect figure(tab, "Browsing")[0] == "0"
+}
