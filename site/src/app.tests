@@ -1,4 +1,5 @@
 import test_tabs { css, wait }
+import ./commands
 import ./helpers { figure, open_console, play, step, time_shown }
 import ./sale { Sale }
 
@@ -137,4 +138,22 @@ test "the gate stays held, though the key was pressed long enough to repeat" {
   tab.key_up("h")
   step(tab, 1)
   expect figure(tab, "Browsing")[0] == "0"
+}
+
+// Holds a key down two minutes into a sale, and returns all that the page then shows.
+fn screen_after_holding(key: Str, repeats: Int) -> Text {
+  tab = open_console()
+  for _ in 0..13 { tab.press("s") }
+  tab.key_down(key)
+  for _ in 0..repeats { tab.key_repeat(key) }
+  tab.key_up(key)
+  screen = tab.screen()
+  tab.close()
+  screen
+}
+
+test "a long press does just what a tap does, for every key but the one that steps" {
+  command = commands.all[each(0..commands.all.size)]
+  is_same = screen_after_holding(command.keys, 1) == screen_after_holding(command.keys, 0)
+  expect is_same == (command.id != :step)
 }
