@@ -16,7 +16,10 @@ pub var shows_help = false
 var listener = shortcuts.Listener()
 
 pub fn press(event: KeyEvent) {
-  if @listener.press(event, all) is some(action) { run(action) }
+  action = @listener.press(event, all) else return
+
+  // Repeating any other key would undo what it did, or discard minute after minute of moves.
+  if not event.repeat or action == :step { run(action) }
 }
 
 fn run(action: Action) {
