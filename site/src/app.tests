@@ -157,3 +157,15 @@ test "a long press does just what a tap does, for every key but the one that ste
   is_same = screen_after_holding(command.keys, 1) == screen_after_holding(command.keys, 0)
   expect is_same == (command.id != :step)
 }
+
+test "a reload comes back to the same moment of the same night, paused" {
+  tab = open_console()
+  tab.click("Gremlins")
+  tab.click("Let in 250")
+  tab.click("Play")
+  wait(2900ms)
+  tab.reload()
+  wait(5s)
+  expect time_shown(tab) == "20:01:00" and tab.is_visible("Gremlins · closes in 29m")
+  expect tab.texts(css(".log span")) == ["You let in 250 by hand."]
+}
