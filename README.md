@@ -19,7 +19,7 @@ Pick one of three nights and open the doors. The half hour takes a minute and a 
 
 The debrief reports the completed orders beside what the console gets on its own, and what a shop with no waiting room gets. It finds what each sacrifice saved by replaying the same crowd with and without it. Press `?` for help and the keys.
 
-Your best result on each night is kept in the browser. A rehearsal that's under way is lost on a reload.
+Your best result on each night is kept in the browser, and so is the rehearsal. A reload comes back to the same moment, paused, and a new tab takes up the rehearsal that was saved last.
 
 ## The rules, and what's proved
 
@@ -32,8 +32,8 @@ Your best result on each night is kept in the browser. A rehearsal that's under 
 
 - Proved of a tick: it admits nobody while any part of the projection is over the limit, or while the gate is held. If it does admit anyone, the projection of the shop with them inside is within the limit. It never changes the limit or releases the gate.
 - Proved of the projection: it's the sum of what the odds say each browsing shopper will cost, and one more try for each stuck payment. No browsing shopper counts for nothing, and the whole of their likely payment is in it.
-- Proved of the page: only a press of a batch button lets anyone in by hand, and the running clock makes no move of its own. Changing the night lets nobody in, and going back lets in no batch of a size that isn't in the log.
-- Only tested: that the prices follow the features and slowdowns, that the crowd keeps to the odds, that going back repeats each batch once and at its own time, and that the console admits anyone at all and keeps checkout busy. The proof of the page trusts the three-line view `LetInButton` to act only on a press.
+- Proved of the page: only a press of a batch button lets anyone in by hand, and the running clock makes no move of its own. Changing the night lets nobody in. Going back lets in no batch of a size that isn't in the log, and a reload none of a size that wasn't saved.
+- Only tested: that the prices follow the features and slowdowns, that the crowd keeps to the odds, that going back or reloading repeats each batch once and at its own time, and that the console admits anyone at all and keeps checkout busy. The proof of the page trusts the three-line view `LetInButton` to act only on a press.
 
 **3. A feature is never switched off while another running feature depends on it.** (`features.stet`, `sale.stet`)
 
@@ -71,7 +71,7 @@ In site/src, the rules are plain functions with no page in them.
 | `sale`, `moves` | put those together, a tick or a move at a time |
 | `ledger`, `replay`, `report` | work out what was saved |
 | `scene`, `wave`, `wording` | prepare the pictures and the sentences |
-| `rehearsal`, `records`, `commands` | hold the page's state |
+| `rehearsal`, `bookmark`, `records`, `commands` | hold the page's state |
 | `app`, `views/` | draw it |
 
 The page uses Stet's look, icons, data table, dialogs, toasts, tooltips and shortcuts. It leaves out extra/tree_view for the features, because one of them depends on two others, so they don't form a tree. Stet has no part for charts, so those are drawn here.

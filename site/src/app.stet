@@ -2,6 +2,7 @@
 import widgets/dialog
 import widgets/toasts
 import widgets/tooltips
+import ./bookmark
 import ./commands
 import ./ledger
 import ./rehearsal
@@ -23,7 +24,7 @@ import ./views/wave_chart { WaveChart }
 // Only a press of one of the gate's batch buttons lets anyone in by hand.
 claim never uses rehearsal.let_in except [LetInButton]
 
-// There's no other way into the shop. The four after `let_in` have claims about whom they admit,
+// There's no other way into the shop. The five after `let_in` have claims about whom they admit,
 // and the reports can't change the sale.
 claim never uses Shop.enter except [
   rehearsal.let_in,
@@ -31,6 +32,7 @@ claim never uses Shop.enter except [
   rehearsal.make,
   replay.rewound,
   replay.moved_to,
+  bookmark.saved_sale,
   report.hands_off,
   report.without_gate,
   report.appraise,

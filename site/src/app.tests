@@ -1,4 +1,4 @@
-import test_tabs { css, wait }
+import test_tabs { css, open_tab, wait }
 import ./commands
 import ./helpers { figure, open_console, play, step, time_shown }
 import ./sale { Sale }
@@ -115,6 +115,7 @@ test "each night keeps its best result, through a worse one and a reload" {
   tab.click("Hold the gate")
   tab.click("Skip to the end")
   tab.reload()
+  tab.click("Rehearse again")
   expect tab.texts(css("label:has(.best) strong")) == ["Gremlins"]
   expect tab.texts(css(".best")) == ["Best 14,496"]
 }
@@ -142,7 +143,7 @@ test "the gate stays held, though the key was pressed long enough to repeat" {
 
 // Holds a key down two minutes into a sale, and returns all that the page then shows.
 fn screen_after_holding(key: Str, repeats: Int) -> Text {
-  tab = open_console()
+  tab = open_tab("/", browser: "{repeats} repeats")
   for _ in 0..13 { tab.press("s") }
   tab.key_down(key)
   for _ in 0..repeats { tab.key_repeat(key) }

@@ -1,5 +1,6 @@
 // Everything that can be done to a sale. A night and its journal of moves are enough to play the
 // whole sale again.
+import json { Json }
 import ./costs { Slowdown }
 import ./features { Feature }
 
@@ -15,6 +16,9 @@ pub type Move =
   | use_autopilot(on: Bool)
   | slow(slowdown: Slowdown, on: Bool)
 
+pub Move is Json
+
 pub type Actor = engineer | console | fate
 
 pub data Entry { tick: Int, actor: Actor, move: Move }
+pub Entry is Json

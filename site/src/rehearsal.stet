@@ -1,4 +1,5 @@
 // The page's state: the sale that's being rehearsed, and the clock that plays it.
+import ./bookmark
 import ./clock { tick_seconds, ticks_a_minute }
 import ./moves { Move }
 import ./nights { Night }
@@ -92,6 +93,21 @@ pub fn choose_night(night: Night) { @sale = replay.moved_to(@sale, night) }
 fn settle() {
   @is_running = false
   @progress = 1.0
+}
+
+// Nothing is saved until the last visit's rehearsal has been taken up.
+var has_resumed = false
+
+task resume {
+  @sale = bookmark.saved_sale()
+  @has_resumed = true
+}
+
+task keep_bookmark {
+  run while @has_resumed
+  restart on @sale.night, @sale.journal, @sale.now
+
+  bookmark.save(@sale)
 }
 
 task run_clock {

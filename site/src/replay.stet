@@ -1,4 +1,5 @@
 // Plays a night again with the same crowd and different moves, to find what each was worth.
+import json { Json }
 import ./clock { closing_tick }
 import ./features { Feature }
 import ./moves { Entry, Move }
@@ -20,14 +21,33 @@ fn play(night: Night, entries: [Entry], until: Int) -> Sale {
 
 fn by_engineer(tick: Int, move: Move) -> Entry { Entry { tick, actor: :engineer, move } }
 
-// The sale as it stood at an earlier tick. The console and the night repeat their own moves.
+// Enough to play a sale again as far as it has got. It has only the engineer's moves, since the
+// console and the night repeat their own.
+pub data Script { night: Night = :lanterns, moves: List<Entry> = [], now: Int = 0 }
+pub Script is Json
+
+pub fn script_of(sale: Sale) -> Script {
+  moves = sale.journal.filter(entry => entry.actor == :engineer)
+  Script { night: sale.night, moves, now: sale.now }
+}
+
+pub fn resumed(script: Script) -> Sale {
+  // Taking a sale up again lets in no batch that isn't in its script.
+  claim before Sale.make(_, move, _) {
+    move is not :let_in(_) or script.moves.any(entry => entry.move == move)
+  }
+
+  play(script.night, script.moves, script.now)
+}
+
+// The sale as it stood at an earlier tick.
 pub fn rewound(sale: Sale, tick: Int) -> Sale {
   // Going back lets in no batch that the engineer didn't.
   claim before Sale.make(_, move, _) {
     move is not :let_in(_) or sale.journal.any(entry => entry.move == move)
   }
 
-  play(sale.night, sale.journal.filter(entry => entry.actor == :engineer), tick)
+  play(sale.night, script_of(sale).moves, tick)
 }
 
 // Another night, about to open, with whatever the engineer had set up for this one.

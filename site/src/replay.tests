@@ -74,6 +74,7 @@ test "a whole night replays exactly, and can be gone back into" (
   set_time_limit(120s)
   sale = played_until(night, turns, the_end)
   expect keeping(sale, []).history == sale.history
+  expect resumed(json.decode<Script>(json.encode(script_of(sale)))) == sale
   tick = max(sale.now - ticks_back, 0)
   expect rewound(sale, tick) == played_until(night, turns, tick)
 }
