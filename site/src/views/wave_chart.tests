@@ -1,5 +1,5 @@
-import test_tabs { BrowserTab, css }
-import ../helpers { has_class, open_console, open_twins, percent_text, step }
+import test_tabs { BrowserTab, css, wait }
+import ../helpers { has_class, open_console, open_twins, percent_text, step, time_shown }
 
 with test_tabs
 
@@ -128,4 +128,16 @@ test "the admissions strip is cut off when the gate is at its widest" {
   step(tab, 1)
   expect (tab.texts(css("[data-figure=Browsing] .value"))[0].to_int() else 0) > 400
   expect style(tab, ".axis > :first-child i") == "height: 100%;"
+}
+
+test "a bar's figure keeps up with the bar while the clock runs" {
+  set_time_limit(120s)
+  tab = open_console()
+  step(tab, 1)
+  tab.click("10×")
+  tab.click("Play")
+  tab.hover(css(".bar:last-child"))
+  wait(2500ms)
+  expect time_shown(tab) == "20:00:40"
+  expect tab.texts(css("[role=tooltip]")) == ["20:06:20 · 0%"]
 }
