@@ -170,3 +170,22 @@ test "a reload comes back to the same moment of the same night, paused" {
   expect time_shown(tab) == "20:01:00" and tab.is_visible("Gremlins · closes in 29m")
   expect tab.texts(css(".log span")) == ["You let in 250 by hand."]
 }
+
+// At 20:08:00 the console switches Review photos off, which changes the reason for a lock.
+test "no tooltip goes on saying what's no longer so" {
+  set_time_limit(120s)
+  target = css(each(".bar:nth-child(40)", ".bar:nth-child(50)", "[data-feature=reviews] .lock"))
+  tab = open_console()
+  for _ in 0..45 { tab.press("s") }
+  tab.click("10×")
+  tab.click("Play")
+  tab.hover(target)
+  wait(3500ms)
+  after_resting = tab.texts(css("[role=tooltip]"))
+  tab.click("Pause")
+  tab.hover(target)
+  wait(1s)
+  fresh = tab.texts(css("[role=tooltip]"))
+  expect time_shown(tab) == "20:08:10" and fresh.size == 1
+  expect after_resting.all(words => words == fresh[0])
+}
