@@ -74,4 +74,4 @@ In site/src, the rules are plain functions with no page in them.
 | `rehearsal`, `bookmark`, `records`, `commands` | hold the page's state |
 | `app`, `views/` | draw it |
 
-The page uses Stet's look, icons, data table, dialogs, toasts, tooltips and shortcuts. It leaves out extra/tree_view for the features, because one of them depends on two others, so they don't form a tree. Stet has no part for charts, so those are drawn here.
+The page uses Stet's look, icons, data table, dialogs, toasts, tooltips and shortcuts. It leaves out extra/tree_view for the features, because one of them depends on two others, so they don't form a tree. Stet has no part for charts, so those are drawn here. So is the figure under a bar, because a tooltip doesn't follow words that change.

@@ -93,7 +93,9 @@ view FeatureCard(feature: Feature) {
       if rehearsal.sale.pinned.has(feature) { <Pin feature={feature}/> }
       if not @blockers.is_empty() {
         reason = wording.refusal(feature, not @is_on, @blockers)
-        <span class="lock" role="img" aria-label={reason} data-tip={reason}>
+
+        // The key closes a tooltip whose reason has changed.
+        <span key={reason} class="lock" role="img" aria-label={reason} data-tip={reason}>
           <Icon name={icons.lock}/>
         </span>
       }

@@ -21,6 +21,8 @@
 .bar.projected > div { opacity: 0.55; }
 .bar > b { border-top: 2px solid #fff; background: rgb(255 255 255 / 0.12); }
 
+.reading { position: absolute; z-index: 1; top: calc(100% + 0.3rem); left: max(3rem, 100% * (var(--slot) + 0.5) / var(--slots)); margin: 0; padding: 0.15rem 0.5rem; translate: -50%; border: 1px solid var(--border); border-radius: var(--radius); background: var(--accent); font-size: 0.82rem; white-space: nowrap; pointer-events: none; }
+
 .future, .captions { position: absolute; inset: -1.4rem 0 0 calc(100% * var(--past) / var(--slots) - 1px); pointer-events: none; }
 .future { border-left: 1px solid var(--muted-foreground); background: linear-gradient(90deg, rgb(143 136 232 / 0.13), transparent); }
 .future::before { content: "Now"; position: absolute; right: calc(100% + 0.45rem); color: var(--muted-foreground); font-size: 0.82rem; }

@@ -9,6 +9,9 @@ import ../wave { Bar }
 const busiest_gate = 400
 
 pub view WaveChart() {
+  // The slot of the bar that's under the pointer.
+  var pointed: Int? = none
+
   live bars = wave.bars(rehearsal.sale, rehearsal.supposing)
   live ceiling = wave.ceiling(@bars.map(bar => max(bar.load, bar.supposed)).max() else 0)
   live peak = forecast.peak(rehearsal.projection)
@@ -25,9 +28,22 @@ pub view WaveChart() {
     </header>
     <div class="plot" style.--slots={wave.slots} style.--past={wave.past_ticks}>
       <div class="future"></div>
-      <div class="bars" role="img" aria-label="Load at checkout. {peak_words(@peak)}">
-        for bar in @bars { <LoadBar bar={bar} ceiling={@ceiling}/> }
+      <div
+        class="bars"
+        role="img"
+        aria-label="Load at checkout. {peak_words(@peak)}"
+        on.pointerleave={@pointed = none}
+      >
+        for bar in @bars {
+          <LoadBar
+            bar={bar}
+            ceiling={@ceiling}
+            on.pointerenter={@pointed = bar.slot}
+            on.pointerleave={@pointed = none}
+          />
+        }
       </div>
+      if @bars.first_where(bar => bar.slot == @pointed) is some(bar) { <Reading bar={bar}/> }
       <div class="rule capacity" style.bottom="{share(capacity, @ceiling)}%">
         <span>"Capacity"</span>
       </div>
@@ -63,7 +79,14 @@ fn supposed_words(bars: [Bar]) -> Text {
   "If {rehearsal.supposing.with_commas()} came in now: {highest}%"
 }
 
-view LoadBar(bar: Bar, ceiling: Int) {
+// A data-tip would keep the words that it opened with, while the bars move on under it.
+view Reading(bar: Bar) {
+  <p class="reading" role="tooltip" style.--slot={bar.slot}>
+    "{clock.time_of_day(bar.tick)} · {percent(bar.load)}%"
+  </p>
+}
+
+view LoadBar(bar: Bar, ceiling: Int, ...div) {
   // A projection is held to the limit, but a real load only does harm above capacity.
   live is_over =
     bar.load > (if bar.is_projected() { rehearsal.sale.limit_load() } else { capacity })
@@ -74,7 +97,7 @@ view LoadBar(bar: Bar, ceiling: Int) {
     class.over={@is_over}
     class.slowed={bar.is_slowed}
     style.grid-column={bar.slot + 1}
-    data-tip="{clock.time_of_day(bar.tick)} · {percent(bar.load)}%"
+    ...
   >
     if bar.supposed > bar.load { <b style.height="{share(bar.supposed, ceiling)}%"></b> }
     <div style.height="{share(bar.load, ceiling)}%">

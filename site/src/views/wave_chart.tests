@@ -4,7 +4,8 @@ import ../helpers { has_class, open_console, open_twins, percent_text, step, tim
 with test_tabs
 
 fn tip(tab: BrowserTab, bar: Int) -> Text? {
-  tab.attribute(css(".bar:nth-child({bar})"), "data-tip")
+  tab.hover(css(".bar:nth-child({bar})"))
+  tab.texts(css(".reading")).first().map(words => Text(words))
 }
 
 // One shopper's load peaks at 0.587 * 800 + 0.096 * 0.633 * 64,000 = 4,359, after 17 ticks.
@@ -140,4 +141,14 @@ test "a bar's figure keeps up with the bar while the clock runs" {
   wait(2500ms)
   expect time_shown(tab) == "20:00:40"
   expect tab.texts(css("[role=tooltip]")) == ["20:06:20 · 0%"]
+}
+
+test "a bar's figure goes when the pointer does, even if the bar went first" {
+  tab = open_console()
+  step(tab, 2)
+  expect tip(tab, 1) == "20:00:10 · 2%"
+  tab.press("b")
+  tab.hover("Play")
+  for _ in 0..2 { tab.press("s") }
+  expect tab.count(css(".reading")) == 0
 }
