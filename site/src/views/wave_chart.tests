@@ -152,3 +152,15 @@ test "a bar's figure goes when the pointer does, even if the bar went first" {
   for _ in 0..2 { tab.press("s") }
   expect tab.count(css(".reading")) == 0
 }
+
+test "the keyboard can read a bar's figure" {
+  tab = open_console()
+  tab.press("s")
+  tab.focus("Hold the gate")
+  tab.press("shift+tab")
+  expect tab.texts(css(".reading")) == ["20:00:20 · 2%"]
+  tab.press("left")
+  expect tab.texts(css(".reading")) == ["20:00:10 · 2%"]
+  tab.press("tab")
+  expect tab.count(css(".reading")) == 0
+}
