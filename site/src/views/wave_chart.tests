@@ -164,3 +164,20 @@ test "the keyboard can read a bar's figure" {
   tab.press("tab")
   expect tab.count(css(".reading")) == 0
 }
+
+// The chart has no past at first, then part of one, and is full after 42 ticks.
+test "the arrow keys reach every figure that the pointer does, and stop at the ends" {
+  set_time_limit(120s)
+  tab = open_console()
+  for _ in 0..each(0, 5, 43) { tab.press("s") }
+  count = tab.count(css(".bar"))
+  by_pointer = List.filled_by(count, index => tip(tab, index + 1) else "")
+  tab.hover("Play")
+  tab.focus("Hold the gate")
+  tab.press("shift+tab")
+  for key in ["home", "left"] { tab.press(key) }
+  for figure in by_pointer + [by_pointer[count - 1]] {
+    expect tab.texts(css(".reading")) == [figure]
+    tab.press("right")
+  }
+}
