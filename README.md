@@ -14,6 +14,7 @@ Pick one of three nights and open the doors. The half hour takes a minute and a 
 
 - **Run the clock.** Pause, step, skip to the end, or go back a minute and try something else.
 - **Work the gate.** Hold it, move the limit, or let a batch in by hand. Pointing at a batch shows the wave that it would make.
+- **Read the wave.** Point at a bar for its time and load, or tab to the chart and use the arrow keys.
 - **Inject slowdowns.** Each night brings some of its own too.
 - **Switch features off.** Each saves some load and puts some buyers off. The console does this too, unless you tell it not to, and leaves alone any that you've switched.
 

@@ -12,15 +12,17 @@
 .bars { position: absolute; inset: 0; border-bottom: 1px solid var(--border); }
 
 .bar { --paying: var(--marigold); position: relative; grid-row: 1; }
-.bar:hover { background: rgb(255 255 255 / 0.08); }
 .bar.over { --paying: var(--rose); }
 .bar.slowed { background: rgb(255 107 129 / 0.09); }
+.bar.pointed { background: rgb(255 255 255 / 0.16); }
 .bar > div, .bar > b, .bar i, .axis i { position: absolute; inset: auto var(--gap) 0 0; }
 .bar > div { border-radius: 2px 2px 0 0; background: var(--paying); }
 .bar i { right: 0; background: var(--teal); }
 .bar.projected > div { opacity: 0.55; }
 .bar > b { border-top: 2px solid #fff; background: rgb(255 255 255 / 0.12); }
 
+.plot > input { position: absolute; inset: 0; width: 100%; margin: 0; opacity: 0; pointer-events: none; }
+.plot:has(> input:focus-visible) .bars { outline: 2px solid var(--marigold); outline-offset: 2px; }
 .reading { position: absolute; z-index: 1; top: calc(100% + 0.3rem); left: max(3rem, 100% * (var(--slot) + 0.5) / var(--slots)); margin: 0; padding: 0.15rem 0.5rem; translate: -50%; border: 1px solid var(--border); border-radius: var(--radius); background: var(--accent); font-size: 0.82rem; white-space: nowrap; pointer-events: none; }
 
 .future, .captions { position: absolute; inset: -1.4rem 0 0 calc(100% * var(--past) / var(--slots) - 1px); pointer-events: none; }

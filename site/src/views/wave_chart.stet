@@ -9,12 +9,15 @@ import ../wave { Bar }
 const busiest_gate = 400
 
 pub view WaveChart() {
-  // The slot of the bar that's under the pointer.
+  // The slot of the bar that the pointer or the keyboard has picked out.
   var pointed: Int? = none
 
   live bars = wave.bars(rehearsal.sale, rehearsal.supposing)
   live ceiling = wave.ceiling(@bars.map(bar => max(bar.load, bar.supposed)).max() else 0)
   live peak = forecast.peak(rehearsal.projection)
+
+  // Going back can take away the earliest bars.
+  live nearest = @bars[max((@pointed else wave.past_ticks) - @bars[0].slot, 0)]
 
   <section class="panel chart" aria-label="The wave">
     <header>
@@ -38,12 +41,25 @@ pub view WaveChart() {
           <LoadBar
             bar={bar}
             ceiling={@ceiling}
+            class.pointed={@pointed is not none and bar.slot == @nearest.slot}
             on.pointerenter={@pointed = bar.slot}
             on.pointerleave={@pointed = none}
           />
         }
       </div>
-      if @bars.first_where(bar => bar.slot == @pointed) is some(bar) { <Reading bar={bar}/> }
+      // This slider can't be seen. It lets the keyboard move along the bars.
+      <input
+        type="range"
+        aria-label="Read the chart"
+        aria-valuetext={bar_words(@nearest)}
+        min={@bars[0].slot}
+        max={wave.slots - 1}
+        value={@nearest.slot}
+        on.input={@pointed = value}
+        on.focus={@pointed = @nearest.slot}
+        on.blur={@pointed = none}
+      />
+      if @pointed is not none { <Reading bar={@nearest}/> }
       <div class="rule capacity" style.bottom="{share(capacity, @ceiling)}%">
         <span>"Capacity"</span>
       </div>
@@ -74,6 +90,8 @@ fn peak_words(peak: forecast.Peak) -> Text {
   "Projected to peak at {percent(peak.load)}% in {clock.span(peak.ahead)}"
 }
 
+fn bar_words(bar: Bar) -> Text { "{clock.time_of_day(bar.tick)} · {percent(bar.load)}%" }
+
 fn supposed_words(bars: [Bar]) -> Text {
   highest = percent(bars.map(bar => bar.supposed).max() else 0)
   "If {rehearsal.supposing.with_commas()} came in now: {highest}%"
@@ -81,9 +99,7 @@ fn supposed_words(bars: [Bar]) -> Text {
 
 // A data-tip would keep the words that it opened with, while the bars move on under it.
 view Reading(bar: Bar) {
-  <p class="reading" role="tooltip" style.--slot={bar.slot}>
-    "{clock.time_of_day(bar.tick)} · {percent(bar.load)}%"
-  </p>
+  <p class="reading" role="tooltip" style.--slot={bar.slot}>{bar_words(bar)}</p>
 }
 
 view LoadBar(bar: Bar, ceiling: Int, ...div) {

@@ -161,8 +161,9 @@ test "the keyboard can read a bar's figure" {
   expect tab.texts(css(".reading")) == ["20:00:20 · 2%"]
   tab.press("left")
   expect tab.texts(css(".reading")) == ["20:00:10 · 2%"]
+  expect has_class(tab, ".bar:first-child", "pointed") and tab.count(css(".pointed")) == 1
   tab.press("tab")
-  expect tab.count(css(".reading")) == 0
+  expect tab.count(css(".reading, .pointed")) == 0
 }
 
 // The chart has no past at first, then part of one, and is full after 42 ticks.
@@ -180,4 +181,12 @@ test "the arrow keys reach every figure that the pointer does, and stop at the e
     expect tab.texts(css(".reading")) == [figure]
     tab.press("right")
   }
+}
+
+test "going back past the bar that the keyboard is on moves to the first that's left" {
+  tab = open_console()
+  for _ in 0..8 { tab.press("s") }
+  tab.press_in("Read the chart", "home")
+  tab.press("b")
+  expect time_shown(tab) == "20:00:20" and tab.texts(css(".reading")) == ["20:00:10 · 2%"]
 }
