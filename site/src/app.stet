@@ -24,6 +24,10 @@ import ./views/wave_chart { WaveChart }
 // Only a press of one of the gate's batch buttons lets anyone in by hand.
 claim never uses rehearsal.let_in except [LetInButton]
 
+// Only these panels and the keys make new moves for the engineer. So nothing in the background
+// can get around the limit by raising it, or release the gate.
+claim never uses rehearsal.make except [GatePanel, FeaturePanel, SlowdownPanel, commands.press]
+
 // There's no other way into the shop. The five after `let_in` have claims about whom they admit,
 // and the reports can't change the sale.
 claim never uses Shop.enter except [
