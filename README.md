@@ -8,6 +8,16 @@ It's a web page with no server, written in Stet. Stet's pages are experimental, 
     stet test           # a few of the page tests need Chromium
     stet prove
 
+## Questions for the owner
+
+The brief doesn't settle these. Each says what the page does today.
+
+1. **May the engineer end the night's own trouble?** The End button works on any slowdown, and the result counts as a best. Ending each one at once takes Gremlins from 14,496 orders to 15,533. The button could be kept to injected slowdowns, or such a night could be left out of the records.
+2. **Should the limit stop short of capacity?** It goes up to 100%, and it bounds only the expected load. With no slowdown under way, the real load reaches 103% under a limit of 95%, and 109% under 100%. No payment failed in those ticks, on nights with no other moves.
+3. **May the console bring a feature back if that puts the projection over the limit?** It may go up to 7 points over, and then admits nobody until that has passed. Otherwise features would stay off for longer while there's a line.
+4. **May a batch by hand ignore the limit?** It does, since the brief only rules out admitting "automatically". It could ask first, or be refused.
+5. **Should the projection know when a slowdown will end?** The engineer sees a countdown, but the projection assumes that present costs will last. So the gate can stay shut for a wave that will arrive after the slowdown has ended.
+
 ## How to use it
 
 Pick one of three nights and open the doors. The half hour takes a minute and a half at the usual speed.
@@ -42,20 +52,22 @@ Your best result on each night is kept in the browser, and so is the rehearsal. 
 - The dependencies are proved to be just these. Review photos need Reviews, and Review videos need Review photos. Suggestions need Reviews and Live stock, and Bundles need Suggestions. Delivery dates need Live stock, and Gift wrap needs Delivery dates.
 - Only tested: the locks, the reasons for a refusal, and switching a whole chain.
 
-It's also proved that the debrief's five endings add up to the number who joined, but only tested that each has the right label and figure. (`report.stet`)
+It's also proved that the debrief's five endings add up to the number who joined, but only tested that each has the right label and figure. (`report.stet`) And it's proved that a slowdown is gone once its time is up, before the console next chooses a feature. (`sale.stet`)
 
 The proofs are about calls that return, so they don't rule out a panic. Indexes, sums and preconditions that the compiler can't prove are checked at run time. Stet's claims about pages are experimental.
 
-Everything else is only tested: the shoppers' behavior, which features the console chooses, the savings, the replays, and all that the page shows. Tests also check the three rules at every tick of whole nights, with drawn moves, through each night's trouble and past closing time. The floor's picture is only sampled at a few points.
+Everything else is only tested: the shoppers' behavior, which features the console chooses, the savings, the replays, what's saved in the browser, and all that the page shows. Tests also check the three rules at every tick of whole nights, with drawn moves, through each night's trouble and past closing time. The floor's picture is only sampled at a few points.
 
 **The projection is an expectation, and a real tick can be well off it.** On the three nights with no moves, looking one tick or three minutes ahead while prices stay the same, it misses by about 3% of capacity on average, and by up to 15%. It leans neither way. So under the usual limit of 85%, the real load reaches 96% with nothing going wrong, and under a limit of 95% it can pass capacity.
 
 ## Where the brief was silent
 
-- "Automatically" is taken to mean that the engineer may override the limit by hand. The debrief's shop with no waiting room is a replay in which everyone is let in that way.
+- The debrief's shop with no waiting room is a replay in which everyone is let in by hand.
 - "Pauses" could mean the clock or the gate, so both can be paused.
 - A feature can't be switched on while something that it needs is off.
-- The projection assumes that present costs will last, since the console can't know when a slowdown will end. It counts a stuck payment once, so a real overload is worse than its projection.
+- The projection counts the last try of a payment that's stuck now, but not the retries of those that will get stuck later. So a real overload is worse than its projection.
+- The console keeps to a steady pace, so it can leave people waiting though a few more would fit under the limit.
+- Of the keys, only Step repeats while it's held down.
 - The doors close after half an hour, and those inside may finish.
 - The costs and habits are made up, and a night has no luck in it: the same moves always give the same result.
 

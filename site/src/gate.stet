@@ -26,7 +26,7 @@ pub fn room_for(wanted: Size, projected: [Int], footprint: [Int], limit: Int) ->
   // Those who are admitted don't take it over the limit either.
   claim result == 0 or fits(result, projected, footprint, limit)
 
-  // Nobody is kept waiting for whom there's room.
+  // Of those who are wanted, all who fit come in. `pace` may want fewer than would fit.
   claim result == wanted
     or not fits(0, projected, footprint, limit)
     or not fits(result + 1, projected, footprint, limit)
