@@ -8,16 +8,6 @@ It's a web page with no server, written in Stet. Stet's pages are experimental, 
     stet test           # a few of the page tests need Chromium
     stet prove
 
-## Questions for the owner
-
-The brief doesn't settle these. Each says what the page does today.
-
-1. **May the engineer end the night's own trouble?** The End button works on any slowdown, and the result counts as a best. Ending each one at once takes Gremlins from 14,496 orders to 15,533. The button could be kept to injected slowdowns, or such a night could be left out of the records.
-2. **Should the limit stop short of capacity?** It goes up to 100%, and it bounds only the expected load. With no slowdown under way, the real load reaches 103% under a limit of 95%, and 109% under 100%. No payment failed in those ticks, on nights with no other moves.
-3. **May the console bring a feature back if that puts the projection over the limit?** It may go up to 7 points over, and then admits nobody until that has passed. Otherwise features would stay off for longer while there's a line.
-4. **May a batch by hand ignore the limit?** It does, since the brief only rules out admitting "automatically". It could ask first, or be refused.
-5. **Should the projection know when a slowdown will end?** The engineer sees a countdown, but the projection assumes that present costs will last. So the gate can stay shut for a wave that will arrive after the slowdown has ended.
-
 ## How to use it
 
 Pick one of three nights and open the doors. The half hour takes a minute and a half at the usual speed.
@@ -30,7 +20,7 @@ Pick one of three nights and open the doors. The half hour takes a minute and a 
 
 The debrief reports the completed orders beside what the console gets on its own, and what a shop with no waiting room gets. It finds what each sacrifice saved by replaying the same crowd with and without it. Press `?` for help and the keys.
 
-Your best result on each night is kept in the browser, and so is the rehearsal. A reload comes back to the same moment, paused, and a new tab takes up the rehearsal that was saved last.
+Your best result on each night is kept in the browser, and so is the rehearsal. A reload comes back to the same moment, paused, and a new tab takes up the rehearsal that was saved last. If a saved rehearsal ended the night's own trouble, it opens without that move, and without any injection of the same slowdown while the trouble lasted. Best results stay as they were saved.
 
 ## The rules, and what's proved
 
@@ -59,6 +49,14 @@ The proofs are about calls that return, so they don't rule out a panic. Indexes,
 Everything else is only tested: the shoppers' behavior, which features the console chooses, the savings, the replays, what's saved in the browser, and all that the page shows. Tests also check the three rules at every tick of whole nights, with drawn moves, through each night's trouble and past closing time. The floor's picture is only sampled at a few points.
 
 **The projection is an expectation, and a real tick can be well off it.** On the three nights with no moves, looking one tick or three minutes ahead while prices stay the same, it misses by about 3% of capacity on average, and by up to 15%. It leans neither way. So under the usual limit of 85%, the real load reaches 96% with nothing going wrong, and under a limit of 95% it can pass capacity.
+
+## What the owner has settled
+
+1. **The engineer may not end the night's own trouble.** Nobody can click away a slow bank on the real night. While it lasts, its row says "Tonight's trouble" and has no button. If it strikes while the same slowdown is injected, it's the night's from then, for a full three minutes. Any other injected slowdown can still be ended.
+2. **The limit may go up to 100%, and bounds the projection alone.** With no slowdown under way, the real load reaches 103% under a limit of 95%, and 109% under 100%.
+3. **The console may bring a feature back up to 7 points over the limit,** since it then admits nobody until that has passed.
+4. **A batch by hand ignores the limit, and doesn't ask first.**
+5. **The projection doesn't use a slowdown's end,** since on the real night nobody knows it. So the gate can stay shut for a wave that will arrive after the slowdown has ended.
 
 ## Where the brief was silent
 
