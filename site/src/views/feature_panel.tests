@@ -1,5 +1,5 @@
 import test_tabs { BrowserTab, css }
-import ../helpers { figure, open_console, step }
+import ../helpers { figure, open_console, step, time_shown }
 
 with test_tabs
 
@@ -56,6 +56,42 @@ test "only the latest refusal's offer stands" {
   tab.click("Delivery dates")
   tab.click("Switch the whole chain off")
   expect switched_off(tab) == ["Delivery dates", "Gift wrap"]
+}
+
+const refusal = "Reviews must stay on for Review photos and Suggestions."
+const offer = "Switch the whole chain off"
+
+// Whether the refusal to switch Reviews off shows. It never does without its offer.
+fn is_offered(tab: BrowserTab) -> Bool {
+  expect tab.has_text(css(".toast"), refusal) == tab.is_visible(offer)
+  tab.is_visible(offer)
+}
+
+test "an offer goes when the sale ends, and leaves the next rehearsal alone" {
+  set_time_limit(120s)
+  tab = open_console()
+  step(tab, 1)
+  tab.click("Reviews")
+  expect is_offered(tab)
+  tab.click("Skip to the end")
+  expect not is_offered(tab)
+  tab.click("Rehearse again")
+  expect not is_offered(tab)
+  expect tab.count(css(".feature :checked")) == 9 and tab.count(css(".log li")) == 0
+}
+
+test "an offer goes on going back a minute, and can still be taken after a step" {
+  tab = open_console()
+  step(tab, 12)
+  expect time_shown(tab) == "20:02:00"
+  tab.click("Reviews")
+  tab.click("Go back a minute")
+  expect not is_offered(tab)
+  tab.click("Reviews")
+  step(tab, 1)
+  tab.click(offer)
+  expect switched_off(tab)
+    == ["Reviews", "Review photos", "Review videos", "Suggestions", "Bundles"]
 }
 
 test "shoppers stop seeing just the feature that's off" {
