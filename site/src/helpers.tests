@@ -1,4 +1,4 @@
-import test_tabs { BrowserTab, css, open_tab }
+import test_tabs { BrowserTab, css, open_blank_tab, open_tab }
 import ./moves { Move }
 import ./sale { Sale }
 
@@ -9,6 +9,14 @@ pub fn play(edit sale: Sale, ticks: Int) {
 // The page, with few frames a second so that a test can play a long stretch of it.
 pub fn open_console() -> BrowserTab {
   tab = open_tab("/")
+  tab.set_frame_rate(4)
+  tab
+}
+
+pub fn open_with_saved(text: Str) -> BrowserTab {
+  tab = open_blank_tab()
+  tab.store(:local, "latest-rehearsal", text)
+  tab.visit("/")
   tab.set_frame_rate(4)
   tab
 }

@@ -1,5 +1,5 @@
-import test_tabs { BrowserTab, css, open_blank_tab, wait }
-import ./helpers { open_console, step, time_shown }
+import test_tabs { BrowserTab, css, wait }
+import ./helpers { open_console, open_with_saved, step, time_shown }
 
 with test_tabs
 
@@ -63,13 +63,6 @@ test "each of two tabs comes back to its own rehearsal" {
   first.reload()
   second.reload()
   expect [first, second].map(tab => time_shown(tab)) == ["20:00:30", "20:00:50"]
-}
-
-fn open_with_saved(text: Str) -> BrowserTab {
-  tab = open_blank_tab()
-  tab.store(:local, "latest-rehearsal", text)
-  tab.visit("/")
-  tab
 }
 
 test "a saved rehearsal is taken up only if it can be read" {

@@ -1,5 +1,5 @@
-import test_tabs { BrowserTab, css }
-import ../helpers { figure, open_console, step, time_shown }
+import test_tabs { BrowserTab, css, wait }
+import ../helpers { figure, open_console, open_with_saved, step, time_shown }
 
 with test_tabs
 
@@ -63,8 +63,9 @@ const offer = "Switch the whole chain off"
 
 // Whether the refusal to switch Reviews off shows. It never does without its offer.
 fn is_offered(tab: BrowserTab) -> Bool {
-  expect tab.has_text(css(".toast"), refusal) == tab.is_visible(offer)
-  tab.is_visible(offer)
+  is_shown = tab.is_visible(offer)
+  expect tab.count(css(".toast"), showing: refusal) == if is_shown { 1 } else { 0 }
+  is_shown
 }
 
 test "an offer goes when the sale ends, and leaves the next rehearsal alone" {
@@ -92,6 +93,86 @@ test "an offer goes on going back a minute, and can still be taken after a step"
   tab.click(offer)
   expect switched_off(tab)
     == ["Reviews", "Review photos", "Review videos", "Suggestions", "Bundles"]
+}
+
+test "an offer stands for ten seconds while the clock runs" {
+  tab = open_console()
+  tab.click("Reviews")
+  tab.click("Open the doors")
+  wait(9900ms)
+  expect is_offered(tab)
+  wait(200ms)
+  expect not is_offered(tab)
+}
+
+// What the engineer can do while an offer stands, and whether it's still the same sale afterward.
+table Act         | control: Str       | keeps_sale: Bool {
+  step            | "Step ten seconds" | true
+  run_clock       | "Play"             | true
+  other_move      | "Coupons"          | true
+  keep_rehearsing | "Start over"       | true
+  start_over      | "Start over"       | false
+  go_back         | "Go back a minute" | false
+  skip            | "Skip to the end"  | false
+  rehearse_again  | "Rehearse again"   | false
+  change_night    | "Gremlins"         | false
+}
+
+// Returns false if the page has no way to do that now.
+fn perform(tab: BrowserTab, act: Act) -> Bool {
+  if not tab.is_visible(act.control) or tab.is_disabled(act.control) { return false }
+  if act == :change_night and tab.is_checked(act.control) { return false }
+  tab.click(act.control)
+  match act {
+    :run_clock => {
+      wait(500ms)
+      if tab.is_visible("Pause") { tab.click("Pause") }
+    }
+    :keep_rehearsing if tab.is_visible("Cancel") => tab.click("Cancel")
+    :start_over if tab.is_visible("Discard it") => tab.click("Discard it")
+    else => {}
+  }
+
+  true
+}
+
+// With the gate held from the start the shop stays empty, so the sale ends at tick 180.
+table Start | tick: Int {
+  opening   | 0
+  under_way | 8
+  last_tick | 179
+}
+
+// Has a fresh refusal on the page before each act. Returns how many of them could be performed.
+fn follow_offers(start: Start, acts: [Act]) -> Int {
+  hold = `{"tick":0,"actor":"engineer","move":{"hold_gate":true}}`
+  tab = open_with_saved("\{\"now\":{start.tick},\"moves\":[{hold}]}")
+  var performed = 0
+  for act in acts {
+    was_open = not tab.is_visible("Rehearse again")
+    if was_open { tab.click("Reviews") }
+    expect is_offered(tab) == was_open
+    if not perform(tab, act) { continue }
+    performed += 1
+    expect is_offered(tab) == (was_open and act.keeps_sale and not tab.is_visible("Rehearse again"))
+  }
+
+  performed
+}
+
+test "an offer stands just as long as its sale, whichever way that goes" {
+  set_time_limit(120s)
+  expect follow_offers(:opening, [:change_night, :other_move, :run_clock, :go_back, :skip]) == 5
+  expect follow_offers(:under_way, [:step, :keep_rehearsing, :go_back, :go_back]) == 4
+  expect follow_offers(:last_tick, [:step, :rehearse_again, :step, :start_over]) == 4
+  expect follow_offers(:last_tick, [:run_clock, :go_back, :start_over]) == 3
+}
+
+type Acts = List<Act> where it.size <= 6
+
+test "an offer stands just as long as its sale, whatever is done" (start: Start, acts: Acts) {
+  set_time_limit(120s)
+  _ = follow_offers(start, acts)
 }
 
 test "shoppers stop seeing just the feature that's off" {
