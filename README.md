@@ -16,7 +16,7 @@ Pick one of three nights and open the doors. The half hour takes a minute and a 
 - **Work the gate.** Hold it, move the limit, or let a batch in by hand. Pointing at a batch shows the wave that it would make.
 - **Read the wave.** Point at a bar for its time and load, or tab to the chart and use the arrow keys.
 - **Inject slowdowns.** Each night brings some of its own too.
-- **Switch features off.** Each saves some load and puts some buyers off. The console does this too, unless you tell it not to, and leaves alone any that you've switched.
+- **Switch features off.** Each saves some load and puts some buyers off. The console does this too, unless you tell it not to, and leaves alone any that you've switched. A switch that's refused says why, and offers to switch the whole chain. That goes after ten seconds, or as soon as the sale ends, starts over, goes back a minute or changes night.
 
 The debrief reports the completed orders beside what the console gets on its own, and what a shop with no waiting room gets. It finds what each sacrifice saved by replaying the same crowd with and without it. Press `?` for help and the keys.
 
@@ -40,7 +40,7 @@ Your best result on each night is kept in the browser, and so is the rehearsal. 
 
 - Proved: whatever a running feature depends on is running too, whoever does the switching. While the sale lasts, a switch is refused only when it would break that.
 - The dependencies are proved to be just these. Review photos need Reviews, and Review videos need Review photos. Suggestions need Reviews and Live stock, and Bundles need Suggestions. Delivery dates need Live stock, and Gift wrap needs Delivery dates.
-- Only tested: the locks, the reasons for a refusal, and switching a whole chain.
+- Only tested: the locks, the reasons for a refusal, switching a whole chain, and that an offer to do so never changes a sale other than the one that it was made for.
 
 It's also proved that the debrief's five endings add up to the number who joined, but only tested that each has the right label and figure. (`report.stet`) And it's proved that a slowdown is gone once its time is up, before the console next chooses a feature. (`sale.stet`)
 

@@ -17,6 +17,9 @@ pub var sale = Sale(:lanterns)
 pub var is_running = false
 pub var speed = Speed.normal
 
+// This goes up whenever another sale takes the place of `sale`, even an earlier moment of the same.
+pub var sale_number = 0
+
 // How far the animation has got through the latest tick, from 0 to 1.
 pub var progress = 1.0
 
@@ -72,7 +75,7 @@ pub fn step_once() {
 
 // Moves that were made in the last minute are forgotten, so that others can be tried.
 pub fn rewind() {
-  @sale = replay.rewound(@sale, max(@sale.now - ticks_a_minute, 0))
+  replace_sale(replay.rewound(@sale, max(@sale.now - ticks_a_minute, 0)))
   @considered = 0
   settle()
 }
@@ -83,12 +86,17 @@ pub fn skip_to_end() {
 }
 
 pub fn start_over() {
-  @sale = Sale(@sale.night)
+  replace_sale(Sale(@sale.night))
   @considered = 0
   settle()
 }
 
-pub fn choose_night(night: Night) { @sale = replay.moved_to(@sale, night) }
+pub fn choose_night(night: Night) { replace_sale(replay.moved_to(@sale, night)) }
+
+fn replace_sale(take sale: Sale) {
+  @sale = sale
+  @sale_number += 1
+}
 
 fn settle() {
   @is_running = false
@@ -99,7 +107,7 @@ fn settle() {
 var has_resumed = false
 
 task resume {
-  @sale = bookmark.saved_sale()
+  replace_sale(bookmark.saved_sale())
   @has_resumed = true
 }
 

@@ -124,7 +124,19 @@ action flip(feature: Feature, on: Bool) {
   if rehearsal.make(:switch(feature, on)) { return }
   reason = wording.refusal(feature, on, rehearsal.sale.board.blockers(feature, on))
   offer = "Switch the whole chain {wording.on_or_off(on)}"
-  if await toasts.show_with_button(reason, offer, kind: :warning) {
+  if await make_offer(reason, offer) {
     for step in rehearsal.sale.board.steps_to(feature, on) { _ = rehearsal.make(:switch(step, on)) }
   }
+}
+
+// Returns whether the offer was taken. It's withdrawn as soon as its sale ends or is replaced.
+fn make_offer(reason: Str, offer: Str) -> Bool {
+  made_for = rehearsal.sale_number
+  await race(
+    () => toasts.show_with_button(reason, offer, kind: :warning),
+    () => {
+      await until rehearsal.is_over or rehearsal.sale_number != made_for
+      false
+    },
+  )
 }

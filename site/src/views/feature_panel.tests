@@ -106,21 +106,21 @@ test "an offer stands for ten seconds while the clock runs" {
 }
 
 // What the engineer can do while an offer stands, and whether it's still the same sale afterward.
-table Act         | control: Str       | keeps_sale: Bool {
-  step            | "Step ten seconds" | true
-  run_clock       | "Play"             | true
-  other_move      | "Coupons"          | true
-  keep_rehearsing | "Start over"       | true
-  start_over      | "Start over"       | false
-  go_back         | "Go back a minute" | false
-  skip            | "Skip to the end"  | false
-  rehearse_again  | "Rehearse again"   | false
-  change_night    | "Gremlins"         | false
+table Act         | control: Str        | keeps_sale: Bool {
+  step            | "Step ten seconds"  | true
+  run_clock       | "Play"              | true
+  other_move      | "Inject Cold cache" | true
+  keep_rehearsing | "Start over"        | true
+  start_over      | "Start over"        | false
+  go_back         | "Go back a minute"  | false
+  skip            | "Skip to the end"   | false
+  rehearse_again  | "Rehearse again"    | false
+  change_night    | "Gremlins"          | false
 }
 
 // Returns false if the page has no way to do that now.
 fn perform(tab: BrowserTab, act: Act) -> Bool {
-  if not tab.is_visible(act.control) or tab.is_disabled(act.control) { return false }
+  if tab.count(act.control) == 0 or tab.is_disabled(act.control) { return false }
   if act == :change_night and tab.is_checked(act.control) { return false }
   tab.click(act.control)
   match act {
