@@ -33,8 +33,9 @@ Your best result on each night is kept in the browser, and so is the rehearsal. 
 
 - Proved of a tick: it admits nobody while any part of the projection is over the limit, or while the gate is held. If it does admit anyone, the projection of the shop with them inside is within the limit. It never changes the limit or releases the gate.
 - Proved of the projection: it's the sum of what the odds say each browsing shopper will cost, and one more try for each stuck payment. No browsing shopper counts for nothing, and the whole of their likely payment is in it.
-- Proved of the page: only a press of a batch button lets anyone in by hand, and only the keys and the panels for the gate, the features and the slowdowns make new moves in your name. So the running clock makes none, and nor does anything else in the background. Changing the night lets nobody in. Going back lets in no batch of a size that isn't in the log, and a reload none of a size that wasn't saved.
-- Only tested: that the prices follow the features and slowdowns, that the crowd keeps to the odds, that going back or reloading repeats each batch once and at its own time, and that the console admits anyone at all and keeps checkout busy. The proof of the page trusts those panels, and the three-line view `LetInButton`, to act only when they're used.
+- Proved of the page: only a batch button lets anyone in by hand, and only the keys and the panels for the gate, the features and the slowdowns make new moves in your name. So the running clock makes none, and nor does anything else in the background. Changing the night lets nobody in. Going back lets in no batch of a size that isn't in the log, and a reload none of a size that wasn't saved.
+- Only tested: that the prices follow the features and slowdowns, that the crowd keeps to the odds, that going back or reloading repeats each batch once and at its own time, and that the console admits anyone at all and keeps checkout busy. The proof of the page trusts those panels to act only when they're used.
+- Also only tested: that a batch button needs an ordinary press (a click, a tap, Enter or Space), and that one press lets in one batch. Tests send it every other event of the pointer, the keys and the focus.
 
 **3. A feature is never switched off while another running feature depends on it.** (`features.stet`, `sale.stet`)
 

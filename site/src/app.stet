@@ -21,7 +21,7 @@ import ./views/slowdown_panel { SlowdownPanel }
 import ./views/top_bar { TopBar }
 import ./views/wave_chart { WaveChart }
 
-// Only a press of one of the gate's batch buttons lets anyone in by hand.
+// Only the gate's batch buttons let anyone in by hand.
 claim never uses rehearsal.let_in except [LetInButton]
 
 // Only these panels and the keys make new moves for the engineer. So nothing in the background

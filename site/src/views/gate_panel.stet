@@ -62,6 +62,7 @@ view BatchButton(batch: Batch) {
 }
 
 // A claim in app.stet lets this view alone admit people by hand, so keep it to this one handler.
+// No claim can tell a click from another event, so gate_panel.tests tries each of the others.
 pub view LetInButton(count: u16, children: view(), ...button) {
   <button ... on.click={rehearsal.let_in(count)}>children()</button>
 }
