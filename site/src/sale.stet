@@ -87,6 +87,11 @@ pub fn Sale.can_let_in(self) -> Bool { @are_doors_open() and not @line.waiting.i
 
 pub fn Sale.slowdowns(self) -> List<Slowdown> { Slowdown.all.filter(it => @slow_until.has(it)) }
 
+// Whether this slowdown is the night's own just now, so that it can't be ended or injected.
+pub fn Sale.is_trouble(self, slowdown: Slowdown) -> Bool {
+  any ago in 0..slowdown_ticks { mishap(@night, @now - ago) == slowdown }
+}
+
 pub fn Sale.prices(self) -> Costs {
   // Whatever is switched off, a shopper still costs something.
   claim result.page > 0 and result.payment * result.buy_rate >= 1000 and result.buy_rate > 0
@@ -209,7 +214,9 @@ fn Sale.run_autopilot(edit self) {
 fn Sale.start_trouble(edit self) {
   claim keeps_gate_and_crowd(old self, self)
 
-  if mishap(@night, @now) is some(slowdown) { _ = @make(:slow(slowdown, true), :fate) }
+  slowdown = mishap(@night, @now) else return
+  @slow_until[slowdown] = @now + slowdown_ticks
+  @journal.push(Entry { tick: @now, actor: :fate, move: :slow(slowdown, true) })
 }
 
 // Makes a move and notes it in the journal. Returns false, and changes nothing, if it's refused.
@@ -265,6 +272,7 @@ pub fn Sale.make(edit self, move: Move, actor: Actor) -> Bool {
     }
     :hand_back(feature) => if not @pinned.swap_remove(feature) { return false }
     :use_autopilot(on) => @has_autopilot = on
+    :slow(slowdown, _) if @is_trouble(slowdown) => return false
     :slow(slowdown, true) => @slow_until[slowdown] = @now + slowdown_ticks
     :slow(slowdown, false) => _ = @slow_until.swap_remove(slowdown) else return false
   }

@@ -16,3 +16,4 @@ li > div { flex: 1; display: grid; }
 span { font-weight: 400; }
 small { color: var(--muted-foreground); font-size: 0.76rem; }
 button { width: 4.2rem; }
+.trouble { width: 4.2rem; color: var(--rose); font-size: 0.76rem; font-weight: 600; line-height: 1.2; text-align: center; }

@@ -38,12 +38,16 @@ view SlowdownRow(slowdown: Slowdown) {
       </strong>
       <small>{slowdown.effect}</small>
     </div>
-    <button
-      class="small"
-      aria-label="{@verb} {slowdown.label}"
-      on.click={_ = rehearsal.make(:slow(slowdown, not @is_active))}
-    >
-      {@verb}
-    </button>
+    if rehearsal.sale.is_trouble(slowdown) {
+      <span class="trouble">"Tonight's trouble"</span>
+    } else {
+      <button
+        class="small"
+        aria-label="{@verb} {slowdown.label}"
+        on.click={_ = rehearsal.make(:slow(slowdown, not @is_active))}
+      >
+        {@verb}
+      </button>
+    }
   </li>
 }
