@@ -51,6 +51,25 @@ test "the rivals face the engineer's slowdowns, and none of their other moves" {
   expect open.line.admitted == open.line.joined and open.shop.failed > 5000
 }
 
+// The old page let the engineer end the trouble, and then inject and end the same slowdown.
+test "an old script's moves on the night's trouble are left out of it, and of every replay" {
+  moves = [(66, false), (70, true), (72, false), (80, true), (90, false)].map(
+    ((tick, on)) => by_engineer(tick, :slow(:bank, on))
+  )
+  sale = resumed(Script { moves, now: the_end })
+  expect script_of(sale).moves.is_empty()
+  for replay in [
+    sale,
+    rewound(sale, 99),
+    keeping(sale, [:videos]),
+    hands_off(sale),
+    without_gate(sale),
+  ] {
+    slow_ticks = replay.history.map(sample => sample.slowdowns == [:bank])
+    expect slow_ticks.count(it => it) == 18 and slow_ticks[66..84].all(it => it)
+  }
+}
+
 // Spreads the moves over the whole night, and stops at `until`.
 fn played_until(night: Night, turns: [(Move, u8)], until: Int) -> Sale {
   var sale = Sale(night), tick = 0

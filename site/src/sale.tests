@@ -80,10 +80,40 @@ test "the three rules hold whatever the engineer does" (night: Night, turns: Lis
   }
 }
 
-// A plain line of tickets, each with the tick that it gives up at, to follow a sale with.
-data Watcher { waiting: List<(Int, Int)> = [], joined: Int = 0, shut_ticks: Int = 0 }
+// A plain line of tickets, each with the tick that it gives up at, to follow a sale with. It counts
+// down each slowdown too, in `trouble` if it's the night's own, and otherwise in `injected`.
+data Watcher {
+  waiting: List<(Int, Int)> = [],
+  joined: Int = 0,
+  shut_ticks: Int = 0,
+  trouble: Map<Slowdown, Int> = Map(),
+  injected: Map<Slowdown, Int> = Map(),
+}
+
+fn counted_down(ticks_left: Map<Slowdown, Int>) -> Map<Slowdown, Int> {
+  var later = Map<Slowdown, Int>()
+  for slowdown, left in ticks_left {
+    if left > 1 { later[slowdown] = left - 1 }
+  }
+
+  later
+}
+
+fn Watcher.see_slowdowns(self, sale: Sale) {
+  for slowdown in Slowdown.all {
+    left = @trouble.get(slowdown) else @injected.get(slowdown) else 0
+    expect (sale.slow_until.get(slowdown) else sale.now) == sale.now + left
+    expect sale.is_trouble(slowdown) == @trouble.has(slowdown)
+  }
+}
 
 fn Watcher.let_time_pass(edit self, night: Night, now: Int) {
+  (@trouble, @injected) = (counted_down(@trouble), counted_down(@injected))
+  if mishap(night, now) is some(slowdown) {
+    @trouble[slowdown] = 18
+    _ = @injected.swap_remove(slowdown)
+  }
+
   if now >= 180 { return }
   @waiting.retain(((_, gives_up_at)) => now < gives_up_at)
   for _ in 0..night.arrivals(now) {
@@ -106,6 +136,12 @@ fn Watcher.make(edit self, edit sale: Sale, move: Move) {
   expect sale.shop.entered - entered == min(asked, @waiting.size)
   @see_admitted(sale, min(asked, @waiting.size))
   expect_needs_met(sale.board)
+
+  if move is :slow(slowdown, on) and not @trouble.has(slowdown) {
+    if on { @injected[slowdown] = 18 } else { _ = @injected.swap_remove(slowdown) }
+  }
+
+  @see_slowdowns(sale)
 }
 
 fn Watcher.step(edit self, edit sale: Sale) {
@@ -116,6 +152,7 @@ fn Watcher.step(edit self, edit sale: Sale) {
   @see_admitted(sale, count)
   @let_time_pass(sale.night, now + 1)
   expect (sale.line.waiting.size, sale.line.joined) == (@waiting.size, @joined)
+  @see_slowdowns(sale)
 
   projected = forecast.with_newcomers(forecast.project(shop, now, prices), prices, count)
   is_over_limit = projected.any(load => load > sale.limit * 100_000)
@@ -169,6 +206,19 @@ fn watch(night: Night, moves: [(Int, Move)]) -> Int {
 
 test "the three rules hold through each night's own trouble" {
   expect watch(each(Night.lanterns, :shout_out, :gremlins), []) > 0
+}
+
+test "each night's trouble runs its course, though every slowdown is worked at every tick" {
+  set_time_limit(120s)
+  switches: List<Bool> = each([false], [true], [true, false])
+  var moves = List<(Int, Move)>()
+  for tick in 0..180 {
+    for slowdown in Slowdown.all {
+      for on in switches { moves.push((tick, :slow(slowdown, on))) }
+    }
+  }
+
+  _ = watch(each(Night.lanterns, :shout_out, :gremlins), moves)
 }
 
 // Drawn numbers tend to be small, so they're counted from the ticks at which something happens.
