@@ -43,6 +43,11 @@ Your best result on each night is kept in the browser, and so is the rehearsal. 
 - The dependencies are proved to be just these. Review photos need Reviews, and Review videos need Review photos. Suggestions need Reviews and Live stock, and Bundles need Suggestions. Delivery dates need Live stock, and Gift wrap needs Delivery dates.
 - Only tested: the locks, the reasons for a refusal, switching a whole chain, and that an offer to do so never changes a sale other than the one that it was made for.
 
+**The night's own trouble lasts its full three minutes.** (`sale.stet`, `replay.stet`)
+
+- Proved: it's under way for every tick of those three minutes, and its countdown ends with them, whatever moves are made. That holds in a replay too, whatever was saved.
+- Only tested: that it then slows the shop, that its row has no button, and that any other slowdown can be injected and ended.
+
 It's also proved that the debrief's five endings add up to the number who joined, but only tested that each has the right label and figure. (`report.stet`) And it's proved that a slowdown is gone once its time is up, before the console next chooses a feature. (`sale.stet`)
 
 The proofs are about calls that return, so they don't rule out a panic. Indexes, sums and preconditions that the compiler can't prove are checked at run time. Stet's claims about pages are experimental.

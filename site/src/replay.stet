@@ -4,10 +4,13 @@ import ./clock { closing_tick }
 import ./features { Feature }
 import ./moves { Entry, Move }
 import ./nights { Night }
-import ./sale { Sale, the_end }
+import ./sale { Sale, has_full_trouble, the_end }
 
 // Plays the night up to a tick, making each move on its way. A move may well be refused this time.
 fn play(night: Night, entries: [Entry], until: Int) -> Sale {
+  // Whatever the moves are, and even if an older page saved them.
+  claim has_full_trouble(result)
+
   var sale = Sale(night)
   for entry in entries {
     if entry.tick > until { break }
@@ -53,6 +56,7 @@ pub fn rewound(sale: Sale, tick: Int) -> Sale {
 // Another night, about to open, with whatever the engineer had set up for this one.
 pub fn moved_to(sale: Sale, night: Night) -> Sale {
   claim result.line.admitted == 0
+  claim has_full_trouble(result)
 
   var fresh = Sale(night)
   for entry in sale.journal {

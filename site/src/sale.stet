@@ -67,12 +67,34 @@ pub type Sale {
   // Only a tick or a move admits anyone, even if another method is added.
   claim every method except [step, run_until, make, admit] { @line.admitted == old @line.admitted }
 
+  // Nothing that can be done to a sale cuts the night's trouble short. This isn't claimed of every
+  // Sale, because the console takes its turn just before trouble strikes.
+  claim every pub method {
+    if has_full_trouble(old self) { has_full_trouble(self) }
+  }
+
+// Each of the night's troubles has slowed every tick of its three minutes that has been played, and
+// if it's still under way, it's due to end when they're up.
+pub spec fn has_full_trouble(sale: Sale) -> Bool { has_trouble_until(sale, sale.now) }
+
+// The same, of just those that strike by the tick `latest`.
+spec fn has_trouble_until(sale: Sale, latest: Int) -> Bool {
+  sale.history.size == sale.now and every struck: Int, slowdown: Slowdown {
+    if struck <= latest and mishap(sale.night, struck) == slowdown {
+      ends = struck + 3 * ticks_a_minute
+      (if struck <= sale.now < ends { sale.slow_until.get(slowdown) == ends })
+        and every tick in struck..min(ends, sale.now) { sale.history[tick].slowdowns.has(slowdown) }
+    }
+  }
+}
+
 spec fn has_entered(shop: Shop, shopper: Shopper) -> Bool {
   any visit in shop.visits.all() { visit.shopper == shopper }
 }
 
 pub fn Sale.new(night: Night) -> Sale {
   claim result.line.admitted == 0
+  claim has_full_trouble(result)
 
   var sale = Sale { night }
   sale.update_line()
@@ -158,6 +180,7 @@ pub fn Sale.step(edit self) {
   activity = @shop.run(@now + 1, @prices())
   @history.push(Sample { admitted, board: @board, slowdowns: @slowdowns(), activity })
   @advance_clock()
+  prove if has_full_trouble(old self) { has_trouble_until(self, @now - 1) }
   @update_line()
   @run_autopilot()
   @start_trouble()
@@ -183,6 +206,13 @@ fn Sale.admit(edit self, count: Size) {
 }
 
 fn Sale.advance_clock(edit self) {
+  // No slowdown ends early.
+  claim every slowdown: Slowdown, until: Int {
+    if (old @slow_until).get(slowdown) == until and @now < until {
+      @slow_until.get(slowdown) == until
+    }
+  }
+
   now = @now + 1
   @now = now
   @slow_until.retain((_, until) => until > now)
@@ -190,6 +220,7 @@ fn Sale.advance_clock(edit self) {
 
 fn Sale.update_line(edit self) {
   claim @line.admitted == old @line.admitted
+  claim if has_trouble_until(old self, @now - 1) { has_trouble_until(self, @now - 1) }
 
   if not @are_doors_open() { return }
   @line.drop_impatient(@now)
@@ -204,6 +235,7 @@ spec fn keeps_gate_and_crowd(before: Sale, after: Sale) -> Bool {
 
 fn Sale.run_autopilot(edit self) {
   claim keeps_gate_and_crowd(old self, self)
+  claim if has_trouble_until(old self, @now - 1) { has_trouble_until(self, @now - 1) }
 
   if @has_autopilot and autopilot.choose(self) is some(choice) {
     _ = @make(:switch(choice.feature, choice.on), :console)
@@ -213,6 +245,7 @@ fn Sale.run_autopilot(edit self) {
 // This comes after the console's turn, so it has no more warning than of an injected slowdown.
 fn Sale.start_trouble(edit self) {
   claim keeps_gate_and_crowd(old self, self)
+  claim if has_trouble_until(old self, @now - 1) { has_full_trouble(self) }
 
   slowdown = mishap(@night, @now) else return
   @slow_until[slowdown] = @now + slowdown_ticks
