@@ -45,8 +45,8 @@ Your best result on each night is kept in the browser, and so is the rehearsal. 
 
 **The night's own trouble lasts its full three minutes.** (`sale.stet`, `replay.stet`)
 
-- Proved: it's under way for every tick of those three minutes, and its countdown ends with them, whatever moves are made. That holds in a replay too, whatever was saved.
-- Only tested: that it then slows the shop, that its row has no button, and that any other slowdown can be injected and ended.
+- Proved: it's under way for every tick of those three minutes, and is due to end when they're up, whatever moves are made. That holds in a replay too, whatever was saved.
+- Only tested: that it then slows the shop, that its row shows the countdown and no button, and that any other slowdown can be injected and ended.
 
 It's also proved that the debrief's five endings add up to the number who joined, but only tested that each has the right label and figure. (`report.stet`) And it's proved that a slowdown is gone once its time is up, before the console next chooses a feature. (`sale.stet`)
 
