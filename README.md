@@ -22,6 +22,27 @@ The debrief reports the completed orders beside what the console gets on its own
 
 Your best result on each night is kept in the browser, and so is the rehearsal. A reload comes back to the same moment, paused, and a new tab takes up the rehearsal that was saved last. If a saved rehearsal ended the night's own trouble, it opens without that move, and without any injection of the same slowdown while the trouble lasted. Best results stay as they were saved.
 
+## A night of your own
+
+Before the doors open, "New night" opens a form. Numbers are whole, with or without thousands commas.
+
+| Field | What it takes |
+|-|-|
+| Name | 1 to 30 characters once trimmed, unlike any other night's, ignoring case |
+| At the door | 0 to 100,000 shoppers |
+| Arrivals each minute | 1 to 30 numbers from 0 to 20,000, between spaces, tabs or line breaks. The last repeats until closing. The whole crowd, door included, must be 1 to 100,000 |
+| Payments a second | 1 to 100. It's checkout's capacity with every feature on, no slowdown and nobody browsing. The three nights have 15.625 |
+| Buyers | 5 to 95% of shoppers, with every feature on. The three nights have 63.3% |
+| Trouble | Up to six slowdowns, each at a whole minute from 20:00 to 20:29. Two of one kind must be at least three minutes apart |
+
+- After N of a minute's six steps, N sixths of its arrivals have joined, rounded down. Everyone has joined by 20:29:50.
+- With features off, the three nights' buyers per thousand are scaled to this night's, rounded down.
+- Trouble at 20:00 is under way before the first step. Choosing a night keeps your settings, but never another night's trouble.
+- Everything else works as on the three nights, with this night's capacity and buyers.
+- The browser keeps up to six. Each can be edited or deleted before the doors open. Renaming keeps its best, and any other change clears it.
+- A rehearsal that has started keeps its figures, whatever another tab does to its night. Its result counts as a best only if the night still has those figures. Before the doors open, and on starting over, a tab has the night as it now stands, or Lantern Night if it's gone.
+- A saved night that can't be read, or breaks these limits, is left out, and the others stay.
+
 ## The rules, and what's proved
 
 **1. Shoppers are admitted in the order they joined.** (`line.stet`, `shop.stet`, `sale.stet`)
