@@ -2,7 +2,8 @@
 
 pub const tick_seconds = 10
 pub const ticks_a_minute = 60 / tick_seconds
-pub const closing_tick = 30 * ticks_a_minute
+pub const sale_minutes = 30
+pub const closing_tick = sale_minutes * ticks_a_minute
 
 const opening_hour = 20
 

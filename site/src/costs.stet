@@ -8,6 +8,8 @@ const bare_page_cost = 250
 const bare_payment_cost = 42_000
 const bare_buy_rate = 400
 
+pub const slowdown_minutes = 3
+
 // Each slowdown scales the cost of pages and of payments by a percentage.
 pub table Slowdown | label: Str          | effect: Str                    | page_percent: Int | payment_percent: Int {
   bank             | "Slow bank"         | "Payments cost 80% more"       | 100               | 180

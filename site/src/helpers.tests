@@ -1,6 +1,15 @@
 import test_tabs { BrowserTab, css, open_blank_tab, open_tab }
+import ./figures { Figures, Trouble }
 import ./moves { Move }
 import ./sale { Sale }
+
+pub const diwali = Figures {
+  at_door: 3000,
+  arrivals: [1200, 900, 600, 300],
+  payments_a_second: 4,
+  buyer_percent: 30,
+  troubles: [Trouble { slowdown: :bank, minute: 10 }],
+}
 
 pub fn play(edit sale: Sale, ticks: Int) {
   for _ in 0..ticks { sale.step() }

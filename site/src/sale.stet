@@ -11,7 +11,7 @@ import ./moves { Actor, Entry, Limit, Move }
 import ./nights { Night, mishap }
 import ./shop { Activity, Shop }
 
-pub const slowdown_ticks = 3 * ticks_a_minute
+pub const slowdown_ticks = costs.slowdown_minutes * ticks_a_minute
 
 pub const the_end = Int.max_value()
 
