@@ -92,7 +92,7 @@ test "on the real nights, a tick misses by up to 15% of capacity, but the misses
 }
 
 test "the worst misses one tick ahead, in whole percent of capacity" {
-  worst = Night.all.map(night => {
+  worst = nights.made_up.map(night => {
     percents = misses(night, 1).map(miss => miss / costs.from_percent(1))
     (percents.min() else 0, percents.max() else 0)
   })

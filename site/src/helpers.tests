@@ -1,6 +1,7 @@
 import test_tabs { BrowserTab, css, open_blank_tab, open_tab }
 import ./figures { Figures, Trouble }
 import ./moves { Move }
+import ./nights { Night, OwnNight }
 import ./sale { Sale }
 
 pub const diwali = Figures {
@@ -10,6 +11,18 @@ pub const diwali = Figures {
   buyer_percent: 30,
   troubles: [Trouble { slowdown: :bank, minute: 10 }],
 }
+
+pub const troubled_diwali = Figures {
+  ..diwali,
+  troubles: [
+    Trouble { slowdown: :cache, minute: 0 },
+    Trouble { slowdown: :bank, minute: 10 },
+    Trouble { slowdown: :failover, minute: 10 },
+    Trouble { slowdown: :bank, minute: 13 },
+  ],
+}
+
+pub fn night_of(figures: Figures) -> Night { :own(OwnNight { id: "a", name: "Diwali", figures }) }
 
 pub fn play(edit sale: Sale, ticks: Int) {
   for _ in 0..ticks { sale.step() }

@@ -9,11 +9,18 @@ Records is Json
 
 live saved = storage.slot("records", Records {})
 
-pub fn best(night: Night) -> Int? { @saved.value.orders_by_night.get(night.name) }
+table saved_name(night: Night) -> Str? {
+  :lanterns  => "lanterns"
+  :shout_out => "shout_out"
+  :gremlins  => "gremlins"
+  :own(_)    => none
+}
+
+pub fn best(night: Night) -> Int? { @saved.value.orders_by_night.get(try saved_name(night)) }
 
 task note_finished_sale {
   run while rehearsal.is_over
 
-  (name, orders) = (Text(rehearsal.sale.night.name), rehearsal.sale.shop.orders)
+  (name, orders) = (Text(saved_name(rehearsal.sale.night) else return), rehearsal.sale.shop.orders)
   @saved.change(it => it.orders_by_night[name] = max(orders, it.orders_by_night.get(name) else 0))
 }

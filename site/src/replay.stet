@@ -59,7 +59,7 @@ pub fn moved_to(sale: Sale, night: Night) -> Sale {
   claim has_full_trouble(result)
 
   var fresh = Sale(night)
-  for entry in sale.journal {
+  for entry in script_of(sale).moves {
     if entry.move is not :let_in(_) { _ = fresh.make(entry.move, entry.actor) }
   }
 

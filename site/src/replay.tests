@@ -1,4 +1,4 @@
-import ./helpers
+import ./helpers { night_of, troubled_diwali }
 
 fn played(night: Night, turns: [(Move, u8)]) -> Sale {
   var sale = Sale(night)
@@ -102,6 +102,12 @@ test "another night keeps the settings, but not a batch that was let in" {
   sale = played(:lanterns, [(:set_limit(60), 0), (:let_in(9), 0), (:switch(:coupons, false), 0)])
   expect moved_to(sale, :gremlins)
     == played(:gremlins, [(:set_limit(60), 0), (:switch(:coupons, false), 0)])
+}
+
+test "another night doesn't keep this one's trouble" {
+  sale = played(night_of(troubled_diwali), [(:slow(:bank, true), 0)])
+  expect moved_to(sale, :gremlins) == played(:gremlins, [(:slow(:bank, true), 0)])
+  expect moved_to(sale, sale.night) == sale
 }
 
 test "a kept feature stays on, though the engineer told the console that it may switch" {

@@ -8,7 +8,7 @@ import ./gate
 import ./habits
 import ./line { Line, Shopper }
 import ./moves { Actor, Entry, Limit, Move }
-import ./nights { Night, mishap }
+import ./nights { Night, strikes }
 import ./shop { Activity, Shop }
 
 pub const slowdown_ticks = costs.slowdown_minutes * ticks_a_minute
@@ -80,7 +80,7 @@ pub spec fn has_full_trouble(sale: Sale) -> Bool { has_trouble_until(sale, sale.
 // The same, of just those that strike by the tick `latest`.
 spec fn has_trouble_until(sale: Sale, latest: Int) -> Bool {
   sale.history.size == sale.now and every struck: Int, slowdown: Slowdown {
-    if struck <= latest and mishap(sale.night, struck) == slowdown {
+    if struck <= latest and strikes(sale.night, struck, slowdown) {
       ends = struck + 3 * ticks_a_minute
       (if struck <= sale.now < ends { sale.slow_until.get(slowdown) == ends })
         and every tick in struck..min(ends, sale.now) { sale.history[tick].slowdowns.has(slowdown) }
@@ -98,6 +98,7 @@ pub fn Sale.new(night: Night) -> Sale {
 
   var sale = Sale { night }
   sale.update_line()
+  sale.start_trouble()
   sale
 }
 
@@ -111,7 +112,7 @@ pub fn Sale.slowdowns(self) -> List<Slowdown> { Slowdown.all.filter(it => @slow_
 
 // Whether this slowdown is the night's own just now, so that it can't be ended or injected.
 pub fn Sale.is_trouble(self, slowdown: Slowdown) -> Bool {
-  any ago in 0..slowdown_ticks { mishap(@night, @now - ago) == slowdown }
+  any ago in 0..slowdown_ticks { strikes(@night, @now - ago, slowdown) }
 }
 
 pub fn Sale.prices(self) -> Costs {
@@ -247,9 +248,11 @@ fn Sale.start_trouble(edit self) {
   claim keeps_gate_and_crowd(old self, self)
   claim if has_trouble_until(old self, @now - 1) { has_full_trouble(self) }
 
-  slowdown = mishap(@night, @now) else return
-  @slow_until[slowdown] = @now + slowdown_ticks
-  @journal.push(Entry { tick: @now, actor: :fate, move: :slow(slowdown, true) })
+  for slowdown in Slowdown.all {
+    if not strikes(@night, @now, slowdown) { continue }
+    @slow_until[slowdown] = @now + slowdown_ticks
+    @journal.push(Entry { tick: @now, actor: :fate, move: :slow(slowdown, true) })
+  }
 }
 
 // Makes a move and notes it in the journal. Returns false, and changes nothing, if it's refused.

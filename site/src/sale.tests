@@ -1,4 +1,4 @@
-import ./helpers { play }
+import ./helpers { night_of, play, troubled_diwali }
 
 fn projected_peak(sale: Sale) -> Int { forecast.peak(sale.projection()).load }
 
@@ -107,16 +107,24 @@ fn Watcher.see_slowdowns(self, sale: Sale) {
   }
 }
 
+fn plain_arrivals(night: Night, now: Int) -> Int {
+  :own(own) = night else return night.arrivals(now)
+  if now == 0 { return own.figures.at_door }
+  listed = own.figures.arrivals
+  (in_minute, step) = (listed[min((now - 1) / 6, listed.size - 1)], (now - 1) % 6 + 1)
+  (if now == 179 { in_minute } else { in_minute * step / 6 }) - in_minute * (step - 1) / 6
+}
+
 fn Watcher.let_time_pass(edit self, night: Night, now: Int) {
   (@trouble, @injected) = (counted_down(@trouble), counted_down(@injected))
-  if mishap(night, now) is some(slowdown) {
+  for slowdown in Slowdown.all.filter(it => strikes(night, now, it)) {
     @trouble[slowdown] = 18
     _ = @injected.swap_remove(slowdown)
   }
 
   if now >= 180 { return }
   @waiting.retain(((_, gives_up_at)) => now < gives_up_at)
-  for _ in 0..night.arrivals(now) {
+  for _ in 0..plain_arrivals(night, now) {
     @joined += 1
     @waiting.push((@joined, now + habits.patience(@joined)))
   }
@@ -218,7 +226,23 @@ test "each night's trouble runs its course, though every slowdown is worked at e
     }
   }
 
-  _ = watch(each(Night.lanterns, :shout_out, :gremlins), moves)
+  _ = watch(each(Night.lanterns, :shout_out, :gremlins, night_of(troubled_diwali)), moves)
+}
+
+test "troubles can strike before the first step, together, and back to back" {
+  var sale = Sale(night_of(troubled_diwali))
+  expect sale.slowdowns() == [:cache] and not sale.make(:slow(:cache, false), :engineer)
+  sale.run_until(the_end)
+  for tick, sample in sale.history {
+    expected: List<Slowdown> = match tick {
+      0..=17 => [:cache]
+      60..=77 => [:bank, :failover]
+      78..=95 => [:bank]
+      else => []
+    }
+
+    expect sample.slowdowns == expected
+  }
 }
 
 // Drawn numbers tend to be small, so they're counted from the ticks at which something happens.

@@ -2,7 +2,7 @@
 import icons { Icon }
 import ../clock
 import ../costs
-import ../nights { Night }
+import ../nights
 import ../records
 import ../rehearsal
 import ../scene
@@ -83,12 +83,12 @@ view Briefing() {
       "The console projects that wave and sets the gate. You have half an hour to land as many orders as you can."
     </p>
     <fieldset aria-label="Night to rehearse">
-      for night in Night.all {
+      for night in nights.made_up key night.title() {
         <label>
           <input
             type="radio"
             name="night"
-            aria-label={night.title}
+            aria-label={night.title()}
             checked={rehearsal.sale.night == night}
             on.change={rehearsal.choose_night(night)}
           />
@@ -96,8 +96,8 @@ view Briefing() {
             if records.best(night) is some(orders) {
               <span class="best">"Best {orders.with_commas()}"</span>
             }
-            <strong>{night.title}</strong>
-            <small>{night.story}</small>
+            <strong>{night.title()}</strong>
+            <small>{night.story()}</small>
           </span>
         </label>
       }
