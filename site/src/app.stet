@@ -59,5 +59,7 @@ view Page() {
 view Controls() {
   <div class="band"><WaveChart/><GatePanel/></div>
   <div class="band roomy"><FeaturePanel/><SlowdownPanel/></div>
-  <div class="band"><LedgerPanel savings={ledger.savings(rehearsal.sale.history)}/><LogPanel/></div>
+  <div class="band">
+    <LedgerPanel savings={ledger.savings(rehearsal.sale.history, rehearsal.checkout)}/><LogPanel/>
+  </div>
 }

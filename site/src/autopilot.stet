@@ -1,7 +1,7 @@
 // Chooses which features the console gives up, and when it brings them back. This only proposes a
 // switch, and the switchboard still refuses any that a dependency forbids.
 import ./clock { ticks_a_minute }
-import ./costs { capacity }
+import ./costs
 import ./features { Feature }
 import ./forecast
 import ./sale { Sale }
@@ -15,7 +15,7 @@ pub data Choice { feature: Feature, on: Bool }
 fn is_minor(feature: Feature) -> Bool { feature.appeal < 15 }
 
 pub fn choose(sale: Sale) -> Choice? {
-  if forecast.peak(sale.projection()).load > capacity {
+  if forecast.peak(sale.projection()).load > sale.checkout().capacity {
     return sacrifice(sale, switchable(sale, false))
   }
 
@@ -37,8 +37,9 @@ fn switchable(sale: Sale, on: Bool) -> List<Feature> {
 
 // Gives up whichever makes the most room for each buyer that it puts off.
 fn sacrifice(sale: Sale, candidates: [Feature]) -> Choice? {
-  slowdowns = sale.slowdowns()
-  best = try candidates.max_by(it => forecast.share_of_load(it, slowdowns) * 100 / it.appeal)
+  (slowdowns, checkout) = (sale.slowdowns(), sale.checkout())
+  best =
+    try candidates.max_by(it => forecast.share_of_load(it, slowdowns, checkout) * 100 / it.appeal)
   Choice { feature: best, on: false }
 }
 
@@ -55,8 +56,9 @@ fn restore(sale: Sale) -> Choice? {
 // While there's a line, the gate keeps the projection near the limit. So a feature may come back a
 // little over it, which shuts the gate for a moment, but not so far that it's given up again.
 fn has_room_for(sale: Sale, feature: Feature) -> Bool {
-  safe_load = costs.from_percent(min(sale.limit + 7, 99))
+  safe_load = sale.checkout().from_percent(min(sale.limit + 7, 99))
   var board = sale.board
   _ = board.switch(feature, true)
-  forecast.peak(forecast.project(sale.shop, sale.now, costs.of_shop(board))).load <= safe_load
+  prices = costs.of_shop(board, sale.checkout())
+  forecast.peak(forecast.project(sale.shop, sale.now, prices)).load <= safe_load
 }

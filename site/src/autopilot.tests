@@ -72,8 +72,8 @@ test "no feature is brought back into an overload, even under the highest limit"
     sale.step()
     if switches(sale).last() is some((tick, _, true)) and tick == sale.now {
       returns += 1
-      projected = forecast.project(sale.shop, sale.now, costs.of_shop(sale.board))
-      expect projected.all(load => load < capacity)
+      projected = forecast.project(sale.shop, sale.now, costs.of_shop(sale.board, costs.usual))
+      expect projected.all(load => load < costs.usual.capacity)
     }
   }
 

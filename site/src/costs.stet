@@ -1,8 +1,15 @@
 // What shoppers cost the checkout's servers, which also serve the shop's pages.
 import ./features { Feature, Switchboard }
 
-// The work that checkout can do in one tick. Every load and cost is in these units.
-pub const capacity = 10_000_000
+// `capacity` is the work that checkout can do in one tick. Every load and cost is in its units.
+// `buyers` is how many shoppers in a thousand come to it when every feature is on.
+pub data Checkout { capacity: Int, buyers: Int }
+
+// The checkout of the three made-up nights.
+pub const usual = Checkout { capacity: 10_000_000, buyers: 633 }
+
+// What a payment costs when every feature is on.
+pub const full_payment_cost = bare_payment_cost + Feature.all.sum(feature => feature.payment_cost)
 
 const bare_page_cost = 250
 const bare_payment_cost = 42_000
@@ -42,33 +49,52 @@ pub fn of_feature(feature: Feature) -> Costs {
   Costs { page: feature.page_cost, payment: feature.payment_cost, buy_rate: feature.appeal }
 }
 
-pub fn of_shop(board: Switchboard) -> Costs {
+// Scales a number of the usual checkout's buyers to this one's.
+fn Checkout.scale_buyers(self, buyers: Int) -> Int { buyers * @buyers / usual.buyers }
+
+pub fn of_shop(board: Switchboard, checkout: Checkout) -> Costs {
   running = Feature.all.filter(feature => board.is_on(feature))
   Costs {
     page: bare_page_cost + running.sum(feature => feature.page_cost),
     payment: bare_payment_cost + running.sum(feature => feature.payment_cost),
-    buy_rate: bare_buy_rate + running.sum(feature => feature.appeal),
+    buy_rate: checkout.scale_buyers(bare_buy_rate + running.sum(feature => feature.appeal)),
   }
 }
 
-// The orders that a feature wins, in thousandths of them all, when everything is running.
-pub fn share_of_sales(feature: Feature) -> Int {
-  feature.appeal * 1000 / of_shop(Switchboard()).buy_rate
+// How many more shoppers in a thousand would buy if this feature, which is off, were running.
+pub fn buyers_put_off(feature: Feature, board: Switchboard, checkout: Checkout) -> Int {
+  without = of_shop(board, usual).buy_rate
+  checkout.scale_buyers(without + feature.appeal) - checkout.scale_buyers(without)
 }
+
+// The orders that a feature wins, in thousandths of them all, when everything is running.
+pub fn share_of_sales(feature: Feature) -> Int { feature.appeal * 1000 / usual.buyers }
 
 // A load as a percentage of capacity. It's rounded up, so a load that's over a limit never reads as
 // being at it.
-pub fn percent(load: Int) -> Int { load.ceil_div(capacity / 100) }
+pub fn Checkout.percent(self, load: Int) -> Int { load.ceil_div(@capacity / 100) }
 
-pub fn from_percent(percentage: Int) -> Int { percentage * (capacity / 100) }
+pub fn Checkout.from_percent(self, percentage: Int) -> Int { percentage * (@capacity / 100) }
 
-expect of_shop(Switchboard()) == Costs { page: 800, payment: 64_000, buy_rate: 633 }
-expect percent(from_percent(85)) == 85 and percent(from_percent(85) + 1) == 86
+expect of_shop(Switchboard(), usual) == Costs { page: 800, payment: 64_000, buy_rate: 633 }
+
+expect usual.percent(usual.from_percent(85)) == 85
+  and usual.percent(usual.from_percent(85) + 1) == 86
 
 test "slowdowns multiply, and a feature that's off costs nothing" {
   var board = Switchboard()
   _ = board.switch(:coupons, false)
   _ = board.switch(:videos, false)
-  slowed = of_shop(board).slowed_by([:bank, :failover])
+  slowed = of_shop(board, usual).slowed_by([:bank, :failover])
   expect slowed == Costs { page: 1072, payment: 175_680, buy_rate: 559 }
+}
+
+// Without coupons, 563 of the usual 633 buy, and 563 * 300 / 633 is 266.8.
+test "a night's buyers are scaled, and rounded down" {
+  var board = Switchboard()
+  checkout = Checkout { ..usual, buyers: 300 }
+  expect of_shop(board, checkout).buy_rate == 300
+  _ = board.switch(:coupons, false)
+  expect of_shop(board, checkout) == Costs { page: 800, payment: 61_000, buy_rate: 266 }
+  expect buyers_put_off(:coupons, board, checkout) == 34
 }

@@ -1,6 +1,6 @@
 // Projects checkout's load from everyone who is already inside. A projection has a load for each
 // coming tick, until the slowest shopper must have left, and assumes that costs stay as they are.
-import ./costs { Costs, Slowdown }
+import ./costs { Checkout, Costs, Slowdown }
 import ./features { Feature, Switchboard }
 import ./habits { finishing, longest_browse, staying }
 import ./shop { Shop, Visit }
@@ -77,8 +77,8 @@ pub fn footprint(prices: Costs) -> List<Int> {
 }
 
 // A feature's part of an average visit's load, in thousandths, when everything is running.
-pub fn share_of_load(feature: Feature, slowdowns: [Slowdown]) -> Int {
-  whole = costs.of_shop(Switchboard()).slowed_by(slowdowns)
+pub fn share_of_load(feature: Feature, slowdowns: [Slowdown], checkout: Checkout) -> Int {
+  whole = costs.of_shop(Switchboard(), checkout).slowed_by(slowdowns)
   part = Costs { ..costs.of_feature(feature).slowed_by(slowdowns), buy_rate: whole.buy_rate }
   footprint(part).sum() * 1000 / footprint(whole).sum()
 }

@@ -1,3 +1,4 @@
+import ./costs { usual }
 import ./line { Line }
 import ./nights { Night }
 import ./sale { Sale, the_end }
@@ -26,14 +27,14 @@ test "for one small crowd, the projection comes true to within 4% of capacity" {
   for count in [900, 0, 0, 40, 300, 300, 0, 0, 0, 0, 0, 0, 150, 0, 500] {
     let_in(edit line, edit shop, count, now)
     now += 1
-    _ = shop.run(now, prices)
+    _ = shop.run(now, prices, usual.capacity)
   }
 
   projected = project(shop, now, prices)
-  expect peak(projected).load > costs.capacity / 2
+  expect peak(projected).load > usual.capacity / 2
   for load in projected {
     now += 1
-    expect (shop.run(now, prices).load - load).abs() < costs.from_percent(4)
+    expect (shop.run(now, prices, usual.capacity).load - load).abs() < usual.from_percent(4)
   }
 
   expect shop.is_empty()
@@ -45,16 +46,16 @@ test "adding newcomers to a projection is the same as letting them in" (counts: 
     expected = with_newcomers(project(shop, now, prices), prices, count)
     let_in(edit line, edit shop, count, now)
     expect project(shop, now, prices) == expected
-    _ = shop.run(now + 1, prices)
+    _ = shop.run(now + 1, prices, usual.capacity)
   }
 }
 
 test "a stuck payment counts toward the very next tick" {
   var line = Line(), shop = Shop()
-  dear = Costs { page: 1, payment: 2 * costs.capacity, buy_rate: 1000 }
+  dear = Costs { page: 1, payment: 2 * usual.capacity, buy_rate: 1000 }
   let_in(edit line, edit shop, 1, 0)
-  for now in 1..=17 { _ = shop.run(now, dear) }
-  expect project(shop, 17, dear)[..2] == [2 * costs.capacity, 0]
+  for now in 1..=17 { _ = shop.run(now, dear, usual.capacity) }
+  expect project(shop, 17, dear)[..2] == [2 * usual.capacity, 0]
 }
 
 // How far each tick's load was above its projection, on a night with no moves. The projection is
@@ -70,8 +71,8 @@ fn misses(night: Night, ahead: Int) -> List<Int> {
   var found = List<Int>()
   for from in 0..=sale.history.size - ahead {
     stretch = sale.history[from..from + ahead]
-    if stretch.any(sample => sample.prices() != stretch[0].prices()) { continue }
-    each_one = footprint(stretch[0].prices())
+    if stretch.any(sample => sample.prices(usual) != stretch[0].prices(usual)) { continue }
+    each_one = footprint(stretch[0].prices(usual))
     var expected = projections[from][ahead - 1]
     for later, sample in stretch { expected += sample.admitted * each_one[ahead - 1 - later] }
     found.push(stretch[ahead - 1].activity.load - expected)
@@ -86,14 +87,14 @@ test "on the real nights, a tick misses by up to 15% of capacity, but the misses
   (night, ahead) = (each(Night.lanterns, :shout_out, :gremlins), each(1, 17))
   found = misses(night, ahead)
   expect found.size > 40
-  expect found.all(miss => miss.abs() < costs.from_percent(15))
-  expect found.sum(miss => miss.abs()) / found.size < costs.from_percent(4)
-  expect found.sum().abs() / found.size < costs.from_percent(1) / 4
+  expect found.all(miss => miss.abs() < usual.from_percent(15))
+  expect found.sum(miss => miss.abs()) / found.size < usual.from_percent(4)
+  expect found.sum().abs() / found.size < usual.from_percent(1) / 4
 }
 
 test "the worst misses one tick ahead, in whole percent of capacity" {
   worst = nights.made_up.map(night => {
-    percents = misses(night, 1).map(miss => miss / costs.from_percent(1))
+    percents = misses(night, 1).map(miss => miss / usual.from_percent(1))
     (percents.min() else 0, percents.max() else 0)
   })
 
@@ -104,6 +105,6 @@ test "left to the console, a real load passes the limit, but only a slowdown ove
   var sale = Sale(each(Night.lanterns, :shout_out, :gremlins))
   sale.run_until(the_end)
   calm = sale.history.filter(sample => sample.slowdowns.is_empty())
-  expect 93 < costs.percent(calm.map(sample => sample.activity.load).max() else 0) <= 96
+  expect 93 < usual.percent(calm.map(sample => sample.activity.load).max() else 0) <= 96
   expect sale.shop.failed == 0
 }

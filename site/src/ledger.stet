@@ -1,6 +1,6 @@
 // What each sacrifice has saved and cost so far, added up from the ticks that it was off for.
 import fields
-import ./costs
+import ./costs { Checkout }
 import ./features { Feature }
 import ./forecast
 import ./sale { Sample }
@@ -21,12 +21,12 @@ pub data Saving {
 
 pub Saving is fields.Fields
 
-pub fn savings(history: [Sample]) -> List<Saving> {
-  Feature.all.filter_map(feature => saving(feature, history))
+pub fn savings(history: [Sample], checkout: Checkout) -> List<Saving> {
+  Feature.all.filter_map(feature => saving(feature, history, checkout))
 }
 
-fn saving(feature: Feature, history: [Sample]) -> Saving? {
-  var ticks_off = 0, load = 0, visit_thousandths = 0, finished = 0
+fn saving(feature: Feature, history: [Sample], checkout: Checkout) -> Saving? {
+  var ticks_off = 0, load = 0, visit_thousandths = 0, buyer_thousandths = 0
   for sample in history {
     if sample.board.is_on(feature) { continue }
     spared = costs.of_feature(feature)
@@ -34,16 +34,17 @@ fn saving(feature: Feature, history: [Sample]) -> Saving? {
       .load(sample.activity.browsing, sample.activity.paying)
     ticks_off += 1
     load += spared
-    visit_thousandths += spared * 1000 / forecast.footprint(sample.prices()).sum()
-    finished += sample.activity.finished_browsing
+    visit_thousandths += spared * 1000 / forecast.footprint(sample.prices(checkout)).sum()
+    buyer_thousandths += sample.activity.finished_browsing
+      * costs.buyers_put_off(feature, sample.board, checkout)
   }
 
   if ticks_off == 0 { return none }
   Saving {
     feature,
     ticks_off,
-    load_saved: load / ticks_off * 1000 / costs.capacity,
+    load_saved: load / ticks_off * 1000 / checkout.capacity,
     room_made: visit_thousandths / 1000,
-    put_off: finished * feature.appeal / 1000,
+    put_off: buyer_thousandths / 1000,
   }
 }

@@ -1,7 +1,7 @@
 // The nights that can be rehearsed: who turns up, and what goes wrong.
 import unicode
-import ./clock { ticks_a_minute }
-import ./costs { Slowdown }
+import ./clock { tick_seconds, ticks_a_minute }
+import ./costs { Checkout, Slowdown }
 import ./figures { Figures }
 
 pub const longest_name = 30
@@ -32,6 +32,14 @@ pub fn Night.story(self) -> Text {
     :shout_out => "A calm start, until a film star posts the link."
     :gremlins => "A steady crowd, and everything that can break will."
     :own(own) => "A crowd of {own.figures.crowd().with_commas()}"
+  }
+}
+
+pub fn Night.checkout(self) -> Checkout {
+  :own(own) = self else return costs.usual
+  Checkout {
+    capacity: own.figures.payments_a_second * tick_seconds * costs.full_payment_cost,
+    buyers: own.figures.buyer_percent * 10,
   }
 }
 

@@ -28,6 +28,7 @@ var considered = 0
 
 pub live has_started = @is_running or @sale.now > 0 or @sale.line.admitted > 0
 pub live is_over = @sale.is_over()
+pub live checkout = @sale.checkout()
 pub live projection = @sale.projection()
 pub live allowance = @sale.allowance()
 

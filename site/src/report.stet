@@ -1,5 +1,4 @@
 // What the debrief says about a finished sale.
-import ./costs
 import ./ledger { Saving }
 import ./replay
 import ./sale { Sale }
@@ -8,7 +7,7 @@ import ./sale { Sale }
 pub data Outcome { orders: Int, failed: Int, loads: List<Int> }
 
 pub fn outcome(sale: Sale) -> Outcome {
-  loads = sale.history.map(sample => costs.percent(sample.activity.load))
+  loads = sale.history.map(sample => sale.checkout().percent(sample.activity.load))
   Outcome { orders: sale.shop.orders, failed: sale.shop.failed, loads }
 }
 

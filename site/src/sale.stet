@@ -1,7 +1,7 @@
 // One sale, from the doors opening until the last shopper has left.
 import ./autopilot
 import ./clock { closing_tick, ticks_a_minute }
-import ./costs { Costs, Slowdown, capacity }
+import ./costs { Checkout, Costs, Slowdown }
 import ./features { Feature, Switchboard, depends_on }
 import ./forecast { horizon, load_of_all, load_of_one }
 import ./gate
@@ -18,7 +18,9 @@ pub const the_end = Int.max_value()
 // What happened in one tick that has passed.
 pub data Sample { admitted: Int, board: Switchboard, slowdowns: List<Slowdown>, activity: Activity }
 
-pub fn Sample.prices(self) -> Costs { costs.of_shop(@board).slowed_by(@slowdowns) }
+pub fn Sample.prices(self, checkout: Checkout) -> Costs {
+  costs.of_shop(@board, checkout).slowed_by(@slowdowns)
+}
 
 pub type Sale {
   pub readonly night: Night,
@@ -102,6 +104,8 @@ pub fn Sale.new(night: Night) -> Sale {
   sale
 }
 
+pub fn Sale.checkout(self) -> Checkout { @night.checkout() }
+
 pub fn Sale.are_doors_open(self) -> Bool { @now < closing_tick }
 
 pub fn Sale.is_over(self) -> Bool { not @are_doors_open() and @shop.is_empty() }
@@ -119,12 +123,12 @@ pub fn Sale.prices(self) -> Costs {
   // Whatever is switched off, a shopper still costs something.
   claim result.page > 0 and result.payment * result.buy_rate >= 1000 and result.buy_rate > 0
 
-  costs.of_shop(@board).slowed_by(@slowdowns())
+  costs.of_shop(@board, @checkout()).slowed_by(@slowdowns())
 }
 
 pub fn Sale.projection(self) -> List<Int> { forecast.project(@shop, @now, @prices()) }
 
-pub fn Sale.limit_load(self) -> Int { costs.from_percent(@limit) }
+pub fn Sale.limit_load(self) -> Int { @checkout().from_percent(@limit) }
 
 pub fn Sale.latest_load(self) -> Int {
   if @is_over() { 0 } else { @history.last()?.activity.load else 0 }
@@ -161,13 +165,15 @@ pub fn Sale.step(edit self) {
     or gate.fits(@line.admitted - before, projected, forecast.footprint(old @prices()), limit)
   claim if old @is_held { @line.admitted == before }
 
-  // The same, but said of the very shop and prices that the tick is played with, and without the
-  // gate's or the projection's code.
-  claim before Shop.run(shop, now, prices) {
+  // The same, but said of the very shop, prices and capacity that the tick is played with, and
+  // without the gate's or the projection's code.
+  claim before Shop.run(shop, now, prices, capacity) {
     shop.entered == old @shop.entered or every ahead in 1..=horizon {
       load_of_all(shop, now - 1, prices, ahead) * 100 <= old @limit * capacity
     }
   }
+
+  claim before Shop.run(_, _, _, capacity) { capacity == old @checkout().capacity }
 
   // The console can't make room by raising the limit or releasing the gate.
   claim @limit == old @limit and @is_held == old @is_held
@@ -178,7 +184,7 @@ pub fn Sale.step(edit self) {
   if @is_over() { return }
   admitted = @allowance()
   @admit(admitted)
-  activity = @shop.run(@now + 1, @prices())
+  activity = @shop.run(@now + 1, @prices(), @checkout().capacity)
   @history.push(Sample { admitted, board: @board, slowdowns: @slowdowns(), activity })
   @advance_clock()
   prove if has_full_trouble(old self) { has_trouble_until(self, @now - 1) }

@@ -8,7 +8,7 @@ test "the gate narrows for a wave that hasn't reached checkout yet" {
   expect sale.make(:let_in(1500), :engineer)
   play(edit sale, 3)
   expect 0 < sale.allowance() < opening_rate / 2
-  expect sale.history.all(sample => sample.activity.load < costs.from_percent(25))
+  expect sale.history.all(sample => sample.activity.load < costs.usual.from_percent(25))
 }
 
 test "with nothing going wrong, checkout stays busy and no payment fails" {
@@ -16,7 +16,7 @@ test "with nothing going wrong, checkout stays busy and no payment fails" {
   _ = sale.make(:use_autopilot(false), :engineer)
   play(edit sale, 66)
   expect sale.shop.failed == 0
-  for sample in sale.history[24..] { expect 70 <= costs.percent(sample.activity.load) <= 90 }
+  for sample in sale.history[24..] { expect 70 <= costs.usual.percent(sample.activity.load) <= 90 }
 }
 
 test "a slowdown shuts the gate at once, and ends after three minutes" {
@@ -42,7 +42,7 @@ test "a slowdown that strikes while it's already under way lasts three minutes m
 test "the engineer can let people in past the limit, but the console then waits" {
   var sale = Sale(:lanterns)
   expect sale.make(:let_in(3000), :engineer)
-  expect sale.line.last_ticket == 3000 and projected_peak(sale) > costs.capacity
+  expect sale.line.last_ticket == 3000 and projected_peak(sale) > costs.usual.capacity
   play(edit sale, 6)
   expect sale.line.admitted == 3000
 }
@@ -163,10 +163,11 @@ fn Watcher.step(edit self, edit sale: Sale) {
   @see_slowdowns(sale)
 
   projected = forecast.with_newcomers(forecast.project(shop, now, prices), prices, count)
-  is_over_limit = projected.any(load => load > sale.limit * 100_000)
+  one_percent = if sale.night is :own(own) { own.figures.payments_a_second * 6400 } else { 100_000 }
+  is_over_limit = projected.any(load => load > sale.limit * one_percent)
   if is_over_limit { @shut_ticks += 1 }
   expect count == 0 or not (is_over_limit or sale.is_held or now >= 180)
-  expect sale.history[now].prices() == prices
+  expect sale.history[now].prices(sale.checkout()) == prices
 
   expect_needs_met(sale.board)
   for feature in pinned { expect sale.board.is_on(feature) == board.is_on(feature) }
@@ -180,6 +181,7 @@ fn plain_prices(sale: Sale) -> Costs {
     buy_rate -= feature.appeal
   }
 
+  if sale.night is :own(own) { buy_rate = buy_rate * own.figures.buyer_percent * 10 / 633 }
   if sale.slow_until.has(:bank) { payment = payment * 9 / 5 }
   if sale.slow_until.has(:cache) { page = page * 5 / 2 }
   if sale.slow_until.has(:failover) { (page, payment) = (page * 8 / 5, payment * 8 / 5) }

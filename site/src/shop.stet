@@ -1,5 +1,5 @@
 // The shop behind the gate, where shoppers browse and then pay.
-import ./costs { Costs, capacity }
+import ./costs { Costs }
 import ./habits
 import ./line { Shopper }
 import ./past { Past }
@@ -64,20 +64,20 @@ pub fn Shop.enter(edit self, shoppers: [Shopper], now: Int) {
 }
 
 // Runs the tick that ends at `now`.
-pub fn Shop.run(edit self, now: Int, prices: Costs) -> Activity {
+pub fn Shop.run(edit self, now: Int, prices: Costs, capacity: Int) -> Activity {
   claim @entered == old @entered and @visits.all() == old @visits.all()
   claim @orders == old @orders + result.orders and @failed == old @failed + result.failed
 
   finished_browsing = @finish_browsing(now, prices.buy_rate)
   (browsing, paying) = (@browsing.size, @paying.size)
   load = prices.load(browsing, paying)
-  orders = @take_payments(paying * useful_work(load) / max(load, 1))
+  orders = @take_payments(paying * useful_work(load, capacity) / max(load, 1))
   failed = @time_out_payments(now)
   Activity { browsing, finished_browsing, paying, load, orders, failed }
 }
 
 // Overloaded servers waste effort on retries, so the more they're asked for the less they do.
-fn useful_work(load: Int) -> Int {
+fn useful_work(load: Int, capacity: Int) -> Int {
   if load <= capacity { load } else { max(capacity - (load - capacity) / 3, capacity * 3 / 10) }
 }
 

@@ -1,6 +1,6 @@
 // The bars of the load chart: the last seven minutes, and then the projection.
 import ./clock { ticks_a_minute }
-import ./costs { Costs, capacity }
+import ./costs { Costs }
 import ./forecast { horizon }
 import ./sale { Sale }
 
@@ -34,7 +34,7 @@ fn past_bars(sale: Sale) -> List<Bar> {
       slot: past_ticks - shown + index,
       tick,
       load: sample.activity.load,
-      pages: sample.prices().load(sample.activity.browsing, 0),
+      pages: sample.prices(sale.checkout()).load(sample.activity.browsing, 0),
       admitted: sample.admitted,
       is_slowed: not sample.slowdowns.is_empty(),
     }
@@ -55,9 +55,9 @@ fn projected_bars(sale: Sale, supposing: Int) -> List<Bar> {
 }
 
 // The load at the top of the chart. It moves in steps, so that the chart doesn't keep twitching.
-pub fn ceiling(highest: Int) -> Int {
+pub fn ceiling(highest: Int, capacity: Int) -> Int {
   step = capacity / 4
   max(highest.ceil_div(step), 5) * step
 }
 
-expect ceiling(0) == 12_500_000 and ceiling(12_500_001) == 15_000_000
+expect ceiling(0, 10_000_000) == 12_500_000 and ceiling(12_500_001, 10_000_000) == 15_000_000

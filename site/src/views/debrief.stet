@@ -13,7 +13,7 @@ const chart_top = 200
 pub view Debrief() {
   var hands_off: Outcome? = none
   var without_gate: Outcome? = none
-  var savings = ledger.savings(rehearsal.sale.history)
+  var savings = ledger.savings(rehearsal.sale.history, rehearsal.checkout)
 
   // Each replay takes a moment, so the page is given a turn between them.
   task replay_the_night {

@@ -72,7 +72,7 @@ view Wires(column: Int) {
 view FeatureCard(feature: Feature) {
   live is_on = rehearsal.sale.board.is_on(feature)
   live blockers = rehearsal.sale.board.blockers(feature, not @is_on)
-  live load_share = forecast.share_of_load(feature, rehearsal.sale.slowdowns())
+  live load_share = forecast.share_of_load(feature, rehearsal.sale.slowdowns(), rehearsal.checkout)
 
   <div
     class="feature"

@@ -1,7 +1,6 @@
 // The shop floor from left to right: the line, the gate, the pages, checkout and the orders.
 import icons { Icon }
 import ../clock
-import ../costs
 import ../nights
 import ../records
 import ../rehearsal
@@ -27,7 +26,7 @@ pub view Floor() {
 view Figures() {
   live line = rehearsal.sale.line
   live shop = rehearsal.sale.shop
-  live load = costs.percent(rehearsal.sale.latest_load())
+  live load = rehearsal.checkout.percent(rehearsal.sale.latest_load())
 
   <dl class="figures">
     <Figure name="Waiting" value={@line.waiting.size.with_commas()} note={line_note()}/>

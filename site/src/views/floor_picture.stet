@@ -1,7 +1,6 @@
 // Paints the scene on a canvas, since it has thousands of moving dots.
 import browser
 import math { tau }
-import ../costs
 import ../rehearsal
 import ../scene { Dot, checkout_x, gate_x }
 
@@ -111,10 +110,15 @@ fn paint_gate(pen: CanvasRenderingContext2D, frame: Frame, is_open: Bool) {
 
 // A meter whose ten lamps are all lit when checkout is at its capacity.
 fn paint_checkout(pen: CanvasRenderingContext2D, frame: Frame, load: Int) {
-  lit_color = if load > costs.capacity { rose } else { marigold }
+  lit_color = if load > rehearsal.checkout.capacity { rose } else { marigold }
   pitch = frame.height * 0.072
   for lamp in 0..10 {
-    pen.fill_style = if costs.percent(load) > lamp * 10 { lit_color } else { "#2f2a68" }
+    pen.fill_style = if rehearsal.checkout.percent(load) > lamp * 10 {
+      lit_color
+    } else {
+      "#2f2a68"
+    }
+
     top = frame.height * 0.86 - pitch * F64(lamp + 1)
     pen.fill_rect(checkout_x * frame.width + 3.0, top + 1.5, frame.width * 0.02, pitch - 3.0)
   }

@@ -1,7 +1,6 @@
 // What the gate is doing and why, and the engineer's say in it.
 import icons { Icon }
 import ../clock
-import ../costs { percent }
 import ../forecast
 import ../moves { Limit }
 import ../rehearsal
@@ -92,7 +91,7 @@ fn verdict() -> Words {
   }
 
   if is_over_limit() {
-    peak = percent(forecast.peak(rehearsal.projection).load)
+    peak = rehearsal.checkout.percent(forecast.peak(rehearsal.projection).load)
     reason = "The projection peaks at {peak}%, and the limit is {rehearsal.sale.limit}%."
     return Words { title: "Shut: over the limit", reason }
   }

@@ -1,6 +1,5 @@
 // Checkout's load as it has been, and as it's projected to be.
 import ../clock
-import ../costs { capacity, percent }
 import ../forecast
 import ../rehearsal
 import ../wave { Bar }
@@ -12,8 +11,9 @@ pub view WaveChart() {
   // The slot of the bar that the pointer or the keyboard has picked out.
   var pointed: Int? = none
 
+  live capacity = rehearsal.checkout.capacity
   live bars = wave.bars(rehearsal.sale, rehearsal.supposing)
-  live ceiling = wave.ceiling(@bars.map(bar => max(bar.load, bar.supposed)).max() else 0)
+  live ceiling = wave.ceiling(@bars.map(bar => max(bar.load, bar.supposed)).max() else 0, @capacity)
   live peak = forecast.peak(rehearsal.projection)
 
   // Going back can take away the earliest bars.
@@ -60,7 +60,7 @@ pub view WaveChart() {
         on.blur={@pointed = none}
       />
       if @pointed is not none { <Reading bar={@nearest}/> }
-      <div class="rule capacity" style.bottom="{share(capacity, @ceiling)}%">
+      <div class="rule capacity" style.bottom="{share(@capacity, @ceiling)}%">
         <span>"Capacity"</span>
       </div>
       <div class="rule limit" style.bottom="{share(rehearsal.sale.limit_load(), @ceiling)}%">
@@ -87,13 +87,15 @@ fn share(part: Int, whole: Int) -> F64 { (F64(part) * 1000.0 / F64(max(whole, 1)
 
 fn peak_words(peak: forecast.Peak) -> Text {
   if peak.load == 0 { return "Nobody is inside, so no load is projected" }
-  "Projected to peak at {percent(peak.load)}% in {clock.span(peak.ahead)}"
+  "Projected to peak at {rehearsal.checkout.percent(peak.load)}% in {clock.span(peak.ahead)}"
 }
 
-fn bar_words(bar: Bar) -> Text { "{clock.time_of_day(bar.tick)} · {percent(bar.load)}%" }
+fn bar_words(bar: Bar) -> Text {
+  "{clock.time_of_day(bar.tick)} · {rehearsal.checkout.percent(bar.load)}%"
+}
 
 fn supposed_words(bars: [Bar]) -> Text {
-  highest = percent(bars.map(bar => bar.supposed).max() else 0)
+  highest = rehearsal.checkout.percent(bars.map(bar => bar.supposed).max() else 0)
   "If {rehearsal.supposing.with_commas()} came in now: {highest}%"
 }
 
@@ -104,8 +106,8 @@ view Reading(bar: Bar) {
 
 view LoadBar(bar: Bar, ceiling: Int, ...div) {
   // A projection is held to the limit, but a real load only does harm above capacity.
-  live is_over =
-    bar.load > (if bar.is_projected() { rehearsal.sale.limit_load() } else { capacity })
+  live is_over = bar.load
+    > (if bar.is_projected() { rehearsal.sale.limit_load() } else { rehearsal.checkout.capacity })
 
   <div
     class="bar"
