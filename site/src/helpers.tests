@@ -22,6 +22,14 @@ pub const troubled_diwali = Figures {
   ],
 }
 
+pub const stampede = Figures {
+  at_door: 100_000,
+  arrivals: [0],
+  payments_a_second: 100,
+  buyer_percent: 20,
+  troubles: [],
+}
+
 pub fn night_of(figures: Figures) -> Night { :own(OwnNight { id: "a", name: "Diwali", figures }) }
 
 pub fn play(edit sale: Sale, ticks: Int) {

@@ -3,14 +3,18 @@
 import json { Json }
 import ./costs { Slowdown }
 import ./features { Feature }
+import ./figures
 
 // The most that checkout's load may be projected to reach, as a percentage of its capacity.
 pub type Limit = Int where 50 <= it <= 100
 
+// A batch that no line is longer than.
+pub const whole_line = u32(figures.max_crowd)
+
 pub type Move =
   | hold_gate(is_held: Bool)
   | set_limit(percent: Limit)
-  | let_in(count: u16)
+  | let_in(count: u32)
   | switch(feature: Feature, on: Bool)
   | hand_back(feature: Feature)
   | use_autopilot(on: Bool)

@@ -54,8 +54,8 @@ pub fn make(move: Move) -> Bool {
 }
 
 // The journal is given the number that really came in, which may be fewer than the batch.
-pub fn let_in(batch: u16) {
-  _ = @sale.make(:let_in(u16(min(Int(batch), @sale.line.waiting.size))), :engineer)
+pub fn let_in(batch: u32) {
+  _ = @sale.make(:let_in(u32(min(Int(batch), @sale.line.waiting.size))), :engineer)
   @considered = 0
 }
 

@@ -2,7 +2,7 @@
 import json { Json }
 import ./clock { closing_tick }
 import ./features { Feature }
-import ./moves { Entry, Move }
+import ./moves { Entry, Move, whole_line }
 import ./nights { Night }
 import ./sale { Sale, has_full_trouble, the_end }
 
@@ -87,7 +87,7 @@ pub fn hands_off(sale: Sale) -> Sale { play(sale.night, injections(sale), the_en
 
 // Having no waiting room is the same as letting everyone in by hand as they arrive.
 pub fn without_gate(sale: Sale) -> Sale {
-  open_doors = List.filled_by(closing_tick, tick => by_engineer(tick, :let_in(u16.max_value())))
+  open_doors = List.filled_by(closing_tick, tick => by_engineer(tick, :let_in(whole_line)))
   entries = [by_engineer(0, :use_autopilot(false))] + open_doors + injections(sale)
   play(sale.night, entries.sorted_by(entry => entry.tick), the_end)
 }

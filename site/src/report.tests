@@ -1,6 +1,6 @@
 import ./features { Feature }
 import ./figures { Figures }
-import ./helpers { diwali, night_of, troubled_diwali }
+import ./helpers { diwali, night_of, stampede, troubled_diwali }
 import ./sale { the_end }
 
 // Plays Lantern Night with no help from the console, and these features off from the start.
@@ -43,4 +43,10 @@ test "an own night's results, rivals and savings follow its capacity and buyers"
 
   expect left_alone(Figures { ..diwali, payments_a_second: 8 }).shop.orders == 4122
   expect outcome(left_alone(troubled_diwali)) is Outcome { orders: 3242, failed: 39, .. }
+}
+
+test "no waiting room lets in the largest crowd at once" {
+  sale = left_alone(stampede)
+  expect sale.shop.orders == 19_255 and without_gate(sale).orders == 7124
+  expect replay.without_gate(sale).history[0].activity.browsing == 100_000
 }

@@ -1,4 +1,5 @@
-import ./helpers { night_of, play, troubled_diwali }
+import ./figures { Figures, Trouble }
+import ./helpers { night_of, play, stampede, troubled_diwali }
 
 fn projected_peak(sale: Sale) -> Int { forecast.peak(sale.projection()).load }
 
@@ -278,4 +279,25 @@ test "the three rules hold when everything happens at once, and around closing t
   }
 
   expect watch(each(Night.lanterns, :shout_out, :gremlins), moves) > 30
+}
+
+test "the three rules hold at the corners of what can be described" {
+  set_time_limit(120s)
+  troubles = Slowdown.all.flat_map(slowdown => [
+    Trouble { slowdown, minute: 0 },
+    Trouble { slowdown, minute: 29 },
+  ])
+  crowd = each(
+    stampede,
+    Figures { ..stampede, at_door: 1 },
+    Figures { ..stampede, at_door: 0, arrivals: [3333] },
+  )
+  night = night_of(Figures {
+    ..crowd,
+    payments_a_second: each(1, 100),
+    buyer_percent: each(5, 95),
+    troubles,
+  })
+
+  _ = watch(night, [(0, :set_limit(50)), (30, :let_in(100_000)), (179, :let_in(100_000))])
 }

@@ -2,13 +2,13 @@
 import icons { Icon }
 import ../clock
 import ../forecast
-import ../moves { Limit }
+import ../moves { Limit, whole_line }
 import ../rehearsal
 
-table Batch | label: Str | count: u16 {
+table Batch | label: Str | count: u32 {
   small     | "250"      | 250
   large     | "1,000"    | 1000
-  everyone  | "Everyone" | 65_535
+  everyone  | "Everyone" | whole_line
 }
 
 pub view GatePanel() {
@@ -62,7 +62,7 @@ view BatchButton(batch: Batch) {
 
 // A claim in app.stet lets this view alone admit people by hand, so keep it to this one handler.
 // No claim can tell a click from another event, so gate_panel.tests tries each of the others.
-pub view LetInButton(count: u16, children: view(), ...button) {
+pub view LetInButton(count: u32, children: view(), ...button) {
   <button ... on.click={rehearsal.let_in(count)}>children()</button>
 }
 
