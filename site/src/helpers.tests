@@ -1,8 +1,10 @@
+import json
 import test_tabs { BrowserTab, css, open_blank_tab, open_tab }
 import ./figures { Figures, Trouble }
 import ./moves { Move }
-import ./nights { Night, OwnNight }
+import ./nights { Name, Night, OwnNight }
 import ./sale { Sale }
+import ./shelf { Shelf }
 
 pub const diwali = Figures {
   at_door: 3000,
@@ -49,6 +51,28 @@ pub fn open_with_saved(text: Str) -> BrowserTab {
   tab.visit("/")
   tab.set_frame_rate(4)
   tab
+}
+
+// Replaces the saved nights, as another tab would. Each one's id is its place.
+pub fn store_nights(tab: BrowserTab, named: [(Name, Figures)]) {
+  var saved = Shelf()
+  for place, (name, figures) in named {
+    expect saved.put(OwnNight { id: "{place}", name, figures })
+  }
+
+  tab.store(:local, "own-nights", json.encode(saved))
+}
+
+pub fn open_with_nights(named: [(Name, Figures)]) -> BrowserTab {
+  tab = open_console()
+  store_nights(tab, named)
+  tab
+}
+
+// Skips to the end, and returns the orders.
+pub fn finish(tab: BrowserTab) -> Text {
+  tab.click("Skip to the end")
+  figure(tab, "Orders")[0]
 }
 
 pub fn step(tab: BrowserTab, ticks: Int) {

@@ -2,6 +2,7 @@
 import json { Json }
 import storage
 import ./nights { Night }
+import ./own_nights
 import ./rehearsal
 
 data Records { orders_by_night: Map<Text, Int> = Map() }
@@ -9,6 +10,7 @@ Records is Json
 
 live saved = storage.slot("records", Records {})
 
+// An own night's best is on the shelf instead.
 table saved_name(night: Night) -> Str? {
   :lanterns  => "lanterns"
   :shout_out => "shout_out"
@@ -16,11 +18,16 @@ table saved_name(night: Night) -> Str? {
   :own(_)    => none
 }
 
-pub fn best(night: Night) -> Int? { @saved.value.orders_by_night.get(try saved_name(night)) }
+pub fn best(night: Night) -> Int? {
+  if night is :own(own) { return own_nights.kept.best(own.id) }
+  @saved.value.orders_by_night.get(try saved_name(night))
+}
 
 task note_finished_sale {
   run while rehearsal.is_over
 
-  (name, orders) = (Text(saved_name(rehearsal.sale.night) else return), rehearsal.sale.shop.orders)
+  orders = rehearsal.sale.shop.orders
+  if rehearsal.sale.night is :own(own) { own_nights.note_result(own, orders) }
+  name = Text(saved_name(rehearsal.sale.night) else return)
   @saved.change(it => it.orders_by_night[name] = max(orders, it.orders_by_night.get(name) else 0))
 }

@@ -3,6 +3,7 @@ import ./bookmark
 import ./clock { tick_seconds, ticks_a_minute }
 import ./moves { Move }
 import ./nights { Night }
+import ./own_nights
 import ./replay
 import ./sale { Sale, the_end }
 import ./shop { Shop }
@@ -31,6 +32,9 @@ pub live is_over = @sale.is_over()
 pub live checkout = @sale.checkout()
 pub live projection = @sale.projection()
 pub live allowance = @sale.allowance()
+
+// This differs from the sale's night once that has been edited or deleted, in any tab.
+live night_as_it_stands = own_nights.kept.current(@sale.night)
 
 // How many more shoppers the chart should suppose were let in now. Before opening, that's the whole
 // line, to show what the gate is for.
@@ -87,7 +91,7 @@ pub fn skip_to_end() {
 }
 
 pub fn start_over() {
-  replace_sale(Sale(@sale.night))
+  replace_sale(Sale(@night_as_it_stands))
   @considered = 0
   settle()
 }
@@ -110,6 +114,13 @@ var has_resumed = false
 task resume {
   replace_sale(bookmark.saved_sale())
   @has_resumed = true
+}
+
+task follow_night {
+  run while not @has_started
+  restart on @night_as_it_stands, @sale.night
+
+  if @night_as_it_stands != @sale.night { choose_night(@night_as_it_stands) }
 }
 
 task keep_bookmark {

@@ -1,11 +1,9 @@
 // The shop floor from left to right: the line, the gate, the pages, checkout and the orders.
-import icons { Icon }
 import ../clock
-import ../nights
-import ../records
 import ../rehearsal
 import ../scene
 import ./floor_picture { FloorPicture }
+import ./night_list { NightList }
 
 pub view Floor() {
   <section class="panel floor" aria-label="The shop floor">
@@ -81,28 +79,6 @@ view Briefing() {
     <p>
       "The console projects that wave and sets the gate. You have half an hour to land as many orders as you can."
     </p>
-    <fieldset aria-label="Night to rehearse">
-      for night in nights.made_up key night.title() {
-        <label>
-          <input
-            type="radio"
-            name="night"
-            aria-label={night.title()}
-            checked={rehearsal.sale.night == night}
-            on.change={rehearsal.choose_night(night)}
-          />
-          <span>
-            if records.best(night) is some(orders) {
-              <span class="best">"Best {orders.with_commas()}"</span>
-            }
-            <strong>{night.title()}</strong>
-            <small>{night.story()}</small>
-          </span>
-        </label>
-      }
-      <button class="primary" on.click={rehearsal.play_or_pause()}>
-        <Icon name={icons.door_open}/>"Open the doors"
-      </button>
-    </fieldset>
+    <NightList/>
   </div>
 }
