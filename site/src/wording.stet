@@ -1,6 +1,8 @@
 // Sentences and figures that several parts of the page share.
 import ./features { Feature }
 
+pub const shelf_is_full = "The browser keeps six nights of your own. Delete one to make another."
+
 pub fn on_or_off(on: Bool) -> Str {
   if on { "on" } else { "off" }
 }

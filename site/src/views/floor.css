@@ -26,8 +26,8 @@ dd { margin: 0; }
   border-radius: var(--radius);
   background: #1f1b4a;
 }
-.briefing h2 { margin: 0; font: 600 1.25rem var(--font-heading); }
-.briefing p { margin: 0 0 0.4rem; color: var(--muted-foreground); }
+.briefing > h2 { margin: 0; font: 600 1.25rem var(--font-heading); }
+.briefing > p { margin: 0 0 0.4rem; color: var(--muted-foreground); }
 
 @media (width < 78rem) {
   .key { position: static; }

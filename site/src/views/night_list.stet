@@ -1,12 +1,18 @@
 // The nights to choose from, before the doors open.
 import icons { Icon }
+import page
 import widgets/dialog
+import ../draft { Draft }
 import ../nights { Night, OwnNight }
 import ../own_nights
 import ../records
 import ../rehearsal
+import ../wording
+import ./night_form { NightForm }
 
 pub view NightList() {
+  var editing: Draft? = none
+
   <div class="nights">
     <fieldset aria-label="Night to rehearse" tabindex="-1">
       for night in nights.made_up key night.title() {
@@ -15,6 +21,9 @@ pub view NightList() {
       for own in own_nights.kept.all() key own.id {
         <div class="night own">
           <Choice night={:own(own)}/>
+          <button class="icon ghost small" aria-label="Edit {own.name}" on.click={@editing = Draft.of_night(own)}>
+            <Icon name={icons.pencil}/>
+          </button>
           <button
             class="icon ghost small"
             aria-label="Delete {own.name}"
@@ -29,8 +38,13 @@ pub view NightList() {
       <button class="primary" on.click={rehearsal.play_or_pause()}>
         <Icon name={icons.door_open}/>"Open the doors"
       </button>
+      <button disabled={own_nights.kept.is_full()} on.click={@editing = Draft { id: page.uuid() }}>
+        <Icon name={icons.plus}/>"New night"
+      </button>
+      if own_nights.kept.is_full() { <small>{wording.shelf_is_full}</small> }
     </div>
   </div>
+  if @editing is some(draft) { <NightForm first={draft} on.close={@editing = none}/> }
 }
 
 view Choice(night: Night) {
