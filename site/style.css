@@ -56,3 +56,4 @@ main { display: grid; grid-template-columns: minmax(0, 1fr); gap: 0.75rem; }
 .panel table :is(th, td) { height: auto; padding-block: clamp(0rem, 2vw - 0.6rem, 0.35rem); }
 
 .toasts { width: min(34rem, 100vw - 2rem); }
+dialog.confirm { overflow-wrap: anywhere; }

@@ -1,4 +1,4 @@
-import test_tabs { BrowserTab, css, wait }
+import test_tabs { BrowserTab, css }
 import ./figures { Figures }
 import ./helpers {
   diwali, figure, finish, open_console, open_with_nights, stampede, step, store_nights, time_shown,
@@ -37,6 +37,7 @@ test "a trickle joins by sixths, and all of it is accounted for" {
   })
 
   expect finish(tab) == "286" and tab.is_visible("Where all 300 went")
+  expect tab.is_visible("A dot is 1 shopper. A lantern is 10 orders.")
   tab.click("Rehearse again")
   tab.click("Hold the gate")
   for waiting in ["1", "3", "5", "6", "8", "10"] {
@@ -52,6 +53,7 @@ test "Everyone lets in the largest crowd, also after a reload" {
   expect figure(tab, "Waiting")[0] == "0"
   tab.reload()
   expect figure(tab, "Waiting")[0] == "0" and finish(tab) == "12,839"
+  expect tab.is_visible("A dot is 20 shoppers. A lantern is 250 orders.")
 }
 
 // One shopper's load peaks at 0.587 * 800 + 0.096 * 0.3 * 64,000 = 2,313, and capacity is
@@ -105,4 +107,29 @@ test "deleting asks first" {
   tab.click("Delete Diwali")
   tab.click("Delete")
   expect tab.count(css(".own")) == 0 and tab.is_checked("Lantern Night")
+}
+
+// Diwali's checkout carries 76 visits a tick to the usual 182, so its strip is full at 167.
+test "the admissions strip is scaled to the night's checkout" {
+  tab = open_on(diwali)
+  step(tab, 1)
+  expect tab.attribute(css(".axis > :first-child i"), "style") == "height: 36.5%;"
+}
+
+test "a full list, the longest name and the form fit a phone" {
+  set_time_limit(120s)
+  name = "W".repeat(30)
+  tab = open_with_nights([
+    ("A", diwali),
+    ("B", diwali),
+    ("C", diwali),
+    ("D", diwali),
+    ("E", diwali),
+    (name, troubled_diwali),
+  ])
+  tab.resize(360, 740)
+  tab.click(name)
+  for part in ["html", ".nights", ".clock p"] { expect not tab.overflows_horizontally(css(part)) }
+  tab.click("Edit {name}")
+  expect not tab.overflows_horizontally(css(".night-form"))
 }

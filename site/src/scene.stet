@@ -1,17 +1,30 @@
 // Where each dot of the floor's picture goes. Both x and y run from 0 to 1.
 import ./clock { closing_tick }
 import ./line { Shopper }
+import ./nights { Night }
 import ./sale { Sale }
 import ./shop { Activity, Visit }
 
-pub const shoppers_a_dot = 5
-pub const orders_a_lantern = 100
+pub table Scale | shoppers_a_dot: Int | orders_a_lantern: Int {
+  small         | 1                   | 10
+  usual         | 5                   | 100
+  large         | 20                  | 250
+}
+
+// A small crowd would hardly show at the usual scale, and a large one would be slow to paint.
+pub fn scale_of(night: Night) -> Scale {
+  match night {
+    :own(own) if own.figures.crowd() <= 3000 => :small
+    :own(own) if own.figures.crowd() > 40_000 => :large
+    else => :usual
+  }
+}
 
 pub const gate_x = 0.25
 pub const checkout_x = 0.75
 
-// A longer line than this runs off the left edge.
-const longest_line_shown = 13_000.0
+// A line of more dots than this runs off the left edge.
+const longest_line_shown = 2600.0
 const flight_ticks = 6.0
 
 // `warmth` runs from 0 to 1, as a shopper runs out of patience or gets close to paying.
@@ -28,16 +41,19 @@ pub data Scene {
 // `progress` says how far the picture has got from the previous tick to the sale's present one.
 pub fn of(sale: Sale, progress: F64) -> Scene {
   time = F64(sale.now - 1) + progress
+  scale = scale_of(sale.night)
   Scene {
-    waiting: waiting_dots(sale, progress),
-    browsing: sale.shop.browsing.filter_map(visit => browsing_dot(visit, time)),
-    stuck: sale.shop.paying.filter_map(stuck_dot),
-    lanterns: releases_of(sale, orders_a_lantern, it => it.orders).map(it => lantern(it, time)),
-    fallen: releases_of(sale, shoppers_a_dot, it => it.failed).map(it => fallen_dot(it, time)),
+    waiting: waiting_dots(sale, progress, scale),
+    browsing: sale.shop.browsing.filter_map(visit => browsing_dot(visit, time, scale)),
+    stuck: sale.shop.paying.filter_map(visit => stuck_dot(visit, scale)),
+    lanterns: releases_of(sale, scale.orders_a_lantern, it => it.orders)
+      .map(it => lantern(it, time)),
+    fallen: releases_of(sale, scale.shoppers_a_dot, it => it.failed)
+      .map(it => fallen_dot(it, time)),
   }
 }
 
-fn is_drawn(shopper: Shopper) -> Bool { shopper.ticket % shoppers_a_dot == 0 }
+fn is_drawn(shopper: Shopper, scale: Scale) -> Bool { shopper.ticket % scale.shoppers_a_dot == 0 }
 
 // A fixed number from 0 to 1 that looks random. Each salt gives a different one.
 fn scatter(number: Int, salt: F64) -> F64 {
@@ -55,12 +71,12 @@ fn lane(shopper: Shopper, clearance: F64) -> F64 {
   0.5 + (scatter(shopper.ticket, 12.9898) - 0.5) * blend(0.16, 0.8, clearance)
 }
 
-fn waiting_dots(sale: Sale, progress: F64) -> List<Dot> {
+fn waiting_dots(sale: Sale, progress: F64, scale: Scale) -> List<Dot> {
   still_to_shuffle = F64(sale.history.last()?.admitted else 0) * (1.0 - progress)
   var dots = List<Dot>()
   for place, shopper in sale.line.waiting {
-    if not is_drawn(shopper) { continue }
-    back = (F64(place) + still_to_shuffle) / longest_line_shown
+    if not is_drawn(shopper, scale) { continue }
+    back = (F64(place) + still_to_shuffle) / (longest_line_shown * F64(scale.shoppers_a_dot))
     if back > 1.0 { break }
     warmth = F64(sale.now - shopper.joined_at) / F64(shopper.gives_up_at - shopper.joined_at)
     dots.push(Dot { x: gate_x * (1.0 - back.pow(0.8)), y: lane(shopper, back * 7.0), warmth })
@@ -70,8 +86,8 @@ fn waiting_dots(sale: Sale, progress: F64) -> List<Dot> {
 }
 
 // A shopper crosses the floor in just the time that they browse for, so a wave can be seen coming.
-fn browsing_dot(visit: Visit, time: F64) -> Dot? {
-  if not is_drawn(visit.shopper) { return none }
+fn browsing_dot(visit: Visit, time: F64, scale: Scale) -> Dot? {
+  if not is_drawn(visit.shopper, scale) { return none }
 
   // Those who share a tick pass the gate, and reach checkout, one after another.
   start = F64(visit.since) + scatter(visit.shopper.ticket, 78.233)
@@ -82,8 +98,8 @@ fn browsing_dot(visit: Visit, time: F64) -> Dot? {
   Dot { x: gate_x + (checkout_x - gate_x) * way, y, warmth: way }
 }
 
-fn stuck_dot(visit: Visit) -> Dot? {
-  if not is_drawn(visit.shopper) { return none }
+fn stuck_dot(visit: Visit, scale: Scale) -> Dot? {
+  if not is_drawn(visit.shopper, scale) { return none }
   back = scatter(visit.shopper.ticket, 39.425)
   Dot { x: checkout_x - 0.004 - 0.018 * back, y: lane(visit.shopper, 0.5) }
 }

@@ -1,4 +1,5 @@
-import ./helpers { play }
+import ./figures { Figures }
+import ./helpers { night_of, play, stampede }
 
 test "there's a dot for every five shoppers, on their own side of the gate" {
   var sale = Sale(:lanterns)
@@ -28,4 +29,14 @@ test "lanterns count the orders, and fallen dots the failed payments" {
   scene = of(sale, 0.5)
   expect scene.lanterns.size == sale.shop.orders / 100 > 0
   expect scene.fallen.size == sale.shop.failed / 5 > scene.lanterns.size
+}
+
+test "a small crowd and a large one are drawn at their own scales" {
+  (figures, dot, lantern_orders) =
+    each((Figures { ..stampede, at_door: 300 }, 1, 10), (stampede, 20, 250))
+  var sale = Sale(night_of(figures))
+  _ = sale.make(:let_in(100_000), :engineer)
+  expect of(sale, 1.0).browsing.size == figures.at_door / dot
+  play(edit sale, 40)
+  expect of(sale, 1.0).lanterns.size == sale.shop.orders / lantern_orders > 0
 }

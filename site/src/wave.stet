@@ -1,6 +1,7 @@
 // The bars of the load chart: the last seven minutes, and then the projection.
 import ./clock { ticks_a_minute }
-import ./costs { Costs }
+import ./costs { Checkout, Costs }
+import ./features { Switchboard }
 import ./forecast { horizon }
 import ./sale { Sale }
 
@@ -52,6 +53,16 @@ fn projected_bars(sale: Sale, supposing: Int) -> List<Bar> {
     pages: pages[index],
     supposed: supposed[index],
   })
+}
+
+// The admissions strip is full at this many in a tick. That's 400 for the usual checkout, and in
+// proportion for one that can carry more visits or fewer.
+pub fn busiest_gate(checkout: Checkout) -> Int {
+  400 * visits_a_tick(checkout) / visits_a_tick(costs.usual)
+}
+
+fn visits_a_tick(checkout: Checkout) -> Int {
+  checkout.capacity / forecast.footprint(costs.of_shop(Switchboard(), checkout)).sum()
 }
 
 // The load at the top of the chart. It moves in steps, so that the chart doesn't keep twitching.

@@ -6,13 +6,15 @@ import ./floor_picture { FloorPicture }
 import ./night_list { NightList }
 
 pub view Floor() {
+  live scale = scene.scale_of(rehearsal.sale.night)
+
   <section class="panel floor" aria-label="The shop floor">
     <Figures/>
     <div class="stage">
       <FloorPicture/>
       if rehearsal.has_started {
         <p class="key">
-          "A dot is {scene.shoppers_a_dot} shoppers. A lantern is {scene.orders_a_lantern} orders."
+          "A dot is {@scale.shoppers_a_dot.with_noun("shopper")}. A lantern is {@scale.orders_a_lantern} orders."
         </p>
       } else {
         <Briefing/>

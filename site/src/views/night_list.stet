@@ -21,7 +21,11 @@ pub view NightList() {
       for own in own_nights.kept.all() key own.id {
         <div class="night own">
           <Choice night={:own(own)}/>
-          <button class="icon ghost small" aria-label="Edit {own.name}" on.click={@editing = Draft.of_night(own)}>
+          <button
+            class="icon ghost small"
+            aria-label="Edit {own.name}"
+            on.click={@editing = Draft.of_night(own)}
+          >
             <Icon name={icons.pencil}/>
           </button>
           <button

@@ -18,6 +18,7 @@ h1 span { color: var(--muted-foreground); font-weight: 400; }
 .clock time { font-size: 1.7rem; font-weight: 600; line-height: 1; }
 .clock > div { display: grid; gap: 0.3rem; width: 16.5rem; }
 .clock p { margin: 0; color: var(--muted-foreground); font-size: 0.8rem; white-space: nowrap; }
+.name { display: inline-block; max-width: 7rem; overflow: hidden; text-overflow: ellipsis; vertical-align: bottom; }
 .clock progress { width: 100%; height: 4px; }
 
 .transport { display: flex; align-items: center; justify-content: end; gap: 0.25rem; }

@@ -4,9 +4,6 @@ import ../forecast
 import ../rehearsal
 import ../wave { Bar }
 
-// The admissions strip is full at this many in a tick.
-const busiest_gate = 400
-
 pub view WaveChart() {
   // The slot of the bar that the pointer or the keyboard has picked out.
   var pointed: Int? = none
@@ -125,10 +122,12 @@ view LoadBar(bar: Bar, ceiling: Int, ...div) {
 }
 
 view Axis(bars: [Bar]) {
+  live busiest_gate = wave.busiest_gate(rehearsal.checkout)
+
   <div class="axis" aria-hidden="true" style.--slots={wave.slots}>
     for bar in bars {
       <div style.grid-column={bar.slot + 1}>
-        <i style.height="{min(share(bar.admitted, busiest_gate), 100.0)}%"></i>
+        <i style.height="{min(share(bar.admitted, @busiest_gate), 100.0)}%"></i>
         if bar.tick % (2 * clock.ticks_a_minute) == 0 {
           <span>{clock.hour_and_minute(bar.tick)}</span>
         }
