@@ -10,7 +10,7 @@ It's a web page with no server, written in Stet. Stet's pages are experimental, 
 
 ## How to use it
 
-Pick one of three nights and open the doors. The half hour takes a minute and a half at the usual speed.
+Pick one of three nights, or describe your own, and open the doors. The half hour takes a minute and a half at the usual speed.
 
 - **Run the clock.** Pause, step, skip to the end, or go back a minute and try something else.
 - **Work the gate.** Hold it, move the limit, or let a batch in by hand. Pointing at a batch shows the wave that it would make.
@@ -45,6 +45,8 @@ Before the doors open, "New night" opens a form. Numbers are whole, with or with
 
 ## The rules, and what's proved
 
+These proofs cover every night that can be described, as well as the three.
+
 **1. Shoppers are admitted in the order they joined.** (`line.stet`, `shop.stet`, `sale.stet`)
 
 - Proved: over a whole sale, shoppers enter the shop in the order they joined, by hand too. Nobody is sent away before their patience has run out, and nobody gets in ahead of someone who joined earlier and hadn't yet given up.
@@ -69,13 +71,24 @@ Before the doors open, "New night" opens a form. Numbers are whole, with or with
 - Proved: it's under way for every tick of those three minutes, and is due to end when they're up, whatever moves are made. That holds in a replay too, whatever was saved.
 - Only tested: that it then slows the shop, that its row shows the countdown and no button, and that any other slowdown can be injected and ended.
 
+**A rehearsal keeps its figures, and a best belongs to the figures that earned it.** (`sale.stet`, `replay.stet`, `shelf.stet`)
+
+- Proved: no tick or move changes a sale's night, and its script and all its replays have that same night. A result becomes a best only of its own night, and only if that still has the same figures. Renaming keeps a best, and no edit or deletion leaves one with other figures.
+- Only tested: that the page passes on the right night and result, that they come back from the browser's storage as they were, and that a tab follows an edit only before the doors open.
+
+**No night outside the limits is played.** (`figures.stet`, `nights.stet`, `shelf.stet`)
+
+- The limits on the figures, and on a name's length, are part of their types. They're checked whenever a night is built or read from storage.
+- Proved: at most six nights are kept, and the page's delete only follows a yes to its question.
+- Only tested: that names differ, how the form reads what's typed, and that a bad saved night is left out alone.
+
 It's also proved that the debrief's five endings add up to the number who joined, but only tested that each has the right label and figure. (`report.stet`) And it's proved that a slowdown is gone once its time is up, before the console next chooses a feature. (`sale.stet`)
 
 The proofs are about calls that return, so they don't rule out a panic. Indexes, sums and preconditions that the compiler can't prove are checked at run time. Stet's claims about pages are experimental.
 
 Everything else is only tested: the shoppers' behavior, which features the console chooses, the savings, the replays, what's saved in the browser, and all that the page shows. Tests also check the three rules at every tick of whole nights, with drawn moves, through each night's trouble and past closing time. The floor's picture is only sampled at a few points.
 
-**The projection is an expectation, and a real tick can be well off it.** On the three nights with no moves, looking one tick or three minutes ahead while prices stay the same, it misses by about 3% of capacity on average, and by up to 15%. It leans neither way. So under the usual limit of 85%, the real load reaches 96% with nothing going wrong, and under a limit of 95% it can pass capacity.
+**The projection is an expectation, and a real tick can be well off it.** On the three nights with no moves, looking one tick or three minutes ahead while prices stay the same, it misses by about 3% of capacity on average, and by up to 15%. It leans neither way. So under the usual limit of 85%, the real load reaches 96% with nothing going wrong, and under a limit of 95% it can pass capacity. A small checkout is lumpier, since at 1 payment a second each payment is 10% of a tick's capacity.
 
 ## What the owner has settled
 
@@ -94,6 +107,13 @@ Everything else is only tested: the shoppers' behavior, which features the conso
 - The console keeps to a steady pace, so it can leave people waiting though a few more would fit under the limit.
 - Of the keys, only Step repeats while it's held down.
 - The doors close after half an hour, and those inside may finish.
+- Going back to 20:00:00, with nobody let in by hand, is before the doors open. So the tab then has its night as it now stands.
+- A slowdown that's injected before opening is dropped on choosing a night that has it as trouble at 20:00, and doesn't come back with the next choice.
+- The steady pace is in whole shoppers. So the smallest checkouts can admit nobody while slowdowns overlap, even with the shop empty.
+- A name's characters are counted as a reader sees them, so an emoji or an accented letter is one.
+- The form shows its problems from the first press of Save. Saving a night that another tab has just deleted brings it back, with no best.
+- Putting the same troubles in another order isn't a change, and keeps the best.
+- A dot is 1 shopper and a lantern 10 orders for an own crowd of up to 3,000, and they're 20 and 250 for one over 40,000.
 - The costs and habits are made up, and a night has no luck in it: the same moves always give the same result.
 
 ## The code
@@ -105,11 +125,12 @@ In site/src, the rules are plain functions with no page in them.
 | `line`, `gate`, `features` | keep the three rules |
 | `past` | keeps lists that only the proofs read |
 | `nights`, `habits`, `costs`, `shop`, `clock` | simulate the crowd and the shop |
+| `figures`, `draft`, `shelf` | describe a night of your own, read it from the form, and keep it |
 | `forecast`, `autopilot` | project the wave, and choose sacrifices |
 | `sale`, `moves` | put those together, a tick or a move at a time |
 | `ledger`, `replay`, `report` | work out what was saved |
 | `scene`, `wave`, `wording` | prepare the pictures and the sentences |
-| `rehearsal`, `bookmark`, `records`, `commands` | hold the page's state |
+| `rehearsal`, `bookmark`, `records`, `own_nights`, `commands` | hold the page's state |
 | `app`, `views/` | draw it |
 
 The page uses Stet's look, icons, data table, dialogs, toasts, tooltips and shortcuts. It leaves out extra/tree_view for the features, because one of them depends on two others, so they don't form a tree. Stet has no part for charts, so those are drawn here. So is the figure under a bar, because a tooltip doesn't follow words that change.

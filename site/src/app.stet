@@ -5,6 +5,7 @@ import widgets/tooltips
 import ./bookmark
 import ./commands
 import ./ledger
+import ./own_nights
 import ./rehearsal
 import ./replay
 import ./report
@@ -41,6 +42,9 @@ claim never uses Shop.enter except [
   report.without_gate,
   report.appraise,
 ]
+
+// Deleting a night asks first.
+claim before own_nights.delete(_) { dialog.confirm returned true }
 
 view Page() {
   <div class="app dark" on.keydown={commands.press(event)}>

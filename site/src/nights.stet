@@ -36,6 +36,10 @@ pub fn Night.story(self) -> Text {
 }
 
 pub fn Night.checkout(self) -> Checkout {
+  // The limit is a share of this capacity. A tick is ten seconds, and a payment costs 64,000.
+  claim result.capacity
+    == if self is :own(night) { night.figures.payments_a_second * 640_000 } else { 10_000_000 }
+
   :own(own) = self else return costs.usual
   Checkout {
     capacity: own.figures.payments_a_second * tick_seconds * costs.full_payment_cost,

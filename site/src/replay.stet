@@ -10,6 +10,7 @@ import ./sale { Sale, has_full_trouble, the_end }
 fn play(night: Night, entries: [Entry], until: Int) -> Sale {
   // Whatever the moves are, and even if an older page saved them.
   claim has_full_trouble(result)
+  claim identical(result.night, night)
 
   var sale = Sale(night)
   for entry in entries {
@@ -30,11 +31,15 @@ pub data Script { night: Night = :lanterns, moves: List<Entry> = [], now: Int = 
 pub Script is Json
 
 pub fn script_of(sale: Sale) -> Script {
+  claim identical(result.night, sale.night)
+
   moves = sale.journal.filter(entry => entry.actor == :engineer)
   Script { night: sale.night, moves, now: sale.now }
 }
 
 pub fn resumed(script: Script) -> Sale {
+  claim identical(result.night, script.night)
+
   // Taking a sale up again lets in no batch that isn't in its script.
   claim before Sale.make(_, move, _) {
     move is not :let_in(_) or script.moves.any(entry => entry.move == move)
@@ -45,6 +50,8 @@ pub fn resumed(script: Script) -> Sale {
 
 // The sale as it stood at an earlier tick.
 pub fn rewound(sale: Sale, tick: Int) -> Sale {
+  claim identical(result.night, sale.night)
+
   // Going back lets in no batch that the engineer didn't.
   claim before Sale.make(_, move, _) {
     move is not :let_in(_) or sale.journal.any(entry => entry.move == move)
@@ -57,6 +64,7 @@ pub fn rewound(sale: Sale, tick: Int) -> Sale {
 pub fn moved_to(sale: Sale, night: Night) -> Sale {
   claim result.line.admitted == 0
   claim has_full_trouble(result)
+  claim identical(result.night, night)
 
   var fresh = Sale(night)
   for entry in script_of(sale).moves {
@@ -69,6 +77,8 @@ pub fn moved_to(sale: Sale, night: Night) -> Sale {
 // The same night with these features never switched off. Every other switch is tried just when it
 // was made, so that the console can't make up for them by giving up another.
 pub fn keeping(sale: Sale, kept: [Feature]) -> Sale {
+  claim identical(result.night, sale.night)
+
   repeated = sale.journal.filter(entry => match entry.move {
     :switch(feature, _) => not kept.has(feature)
     :use_autopilot(_) => false
@@ -83,10 +93,16 @@ fn injections(sale: Sale) -> List<Entry> {
   sale.journal.filter(entry => entry.actor == :engineer and entry.move is :slow(_, _))
 }
 
-pub fn hands_off(sale: Sale) -> Sale { play(sale.night, injections(sale), the_end) }
+pub fn hands_off(sale: Sale) -> Sale {
+  claim identical(result.night, sale.night)
+
+  play(sale.night, injections(sale), the_end)
+}
 
 // Having no waiting room is the same as letting everyone in by hand as they arrive.
 pub fn without_gate(sale: Sale) -> Sale {
+  claim identical(result.night, sale.night)
+
   open_doors = List.filled_by(closing_tick, tick => by_engineer(tick, :let_in(whole_line)))
   entries = [by_engineer(0, :use_autopilot(false))] + open_doors + injections(sale)
   play(sale.night, entries.sorted_by(entry => entry.tick), the_end)

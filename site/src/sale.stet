@@ -69,6 +69,9 @@ pub type Sale {
   // Only a tick or a move admits anyone, even if another method is added.
   claim every method except [step, run_until, make, admit] { @line.admitted == old @line.admitted }
 
+  // A sale keeps the night, and so the figures, that it started with.
+  claim every method { identical(@night, old @night) }
+
   // Nothing that can be done to a sale cuts the night's trouble short. This isn't claimed of every
   // Sale, because the console takes its turn just before trouble strikes.
   claim every pub method {
@@ -97,6 +100,7 @@ spec fn has_entered(shop: Shop, shopper: Shopper) -> Bool {
 pub fn Sale.new(night: Night) -> Sale {
   claim result.line.admitted == 0
   claim has_full_trouble(result)
+  claim identical(result.night, night)
 
   var sale = Sale { night }
   sale.update_line()
