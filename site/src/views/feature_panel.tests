@@ -166,6 +166,7 @@ test "an offer stands just as long as its sale, whichever way that goes" {
   expect follow_offers(:under_way, [:step, :keep_rehearsing, :go_back, :go_back]) == 4
   expect follow_offers(:last_tick, [:step, :rehearse_again, :step, :start_over]) == 4
   expect follow_offers(:last_tick, [:run_clock, :go_back, :start_over]) == 3
+  expect follow_offers(:opening, [:change_night, :step, :change_night]) == 2
 }
 
 type Acts = List<Act> where it.size <= 6

@@ -23,7 +23,7 @@ view SaleClock() {
   <div class="clock">
     <time>{clock.time_of_day(@now)}</time>
     <div>
-      <p><span class="name">{rehearsal.sale.night.title()}</span>" · {stage()}"</p>
+      <p><span class="name">"{rehearsal.sale.night.title()} ·"</span>" {stage()}"</p>
       <progress aria-label="Time used" max={clock.closing_tick} value={@now}></progress>
     </div>
   </div>
