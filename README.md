@@ -8,12 +8,16 @@ It's a web page with no server, written in Stet. Stet's pages are experimental, 
     stet test           # a few of the page tests need Chromium
     stet prove
 
+## A question for the owner
+
+**Should "Admit at least" give way to the limit?** It does. Read by itself, the ticket would admit that many whatever the projection says, but the brief says that nobody is admitted automatically while the projection exceeds its limit. So the console admits as many of them as fit under the limit, and nobody while the projection is over it. The line can therefore still slow down or stop, and the gate then says why. Only a batch by hand ignores the limit.
+
 ## How to use it
 
 Pick one of three nights, or describe your own, and open the doors. The half hour takes a minute and a half at the usual speed.
 
 - **Run the clock.** Pause, step, skip to the end, or go back a minute and try something else.
-- **Work the gate.** Hold it, move the limit, or let a batch in by hand. Pointing at a batch shows the wave that it would make.
+- **Work the gate.** Hold it, set a least rate, move the limit, or let a batch in by hand. Pointing at a batch shows the wave that it would make.
 - **Read the wave.** Point at a bar for its time and load, or tab to the chart and use the arrow keys.
 - **Inject slowdowns.** Each night brings some of its own too.
 - **Switch features off.** Each saves some load and puts some buyers off. The console does this too, unless you tell it not to, and leaves alone any that you've switched. A switch that's refused says why, and offers to switch the whole chain. That goes after ten seconds, or as soon as the sale ends, starts over, goes back a minute or changes night.
@@ -21,6 +25,19 @@ Pick one of three nights, or describe your own, and open the doors. The half hou
 The debrief reports the completed orders beside what the console gets on its own, and what a shop with no waiting room gets. It finds what each sacrifice saved by replaying the same crowd with and without it. Press `?` for help and the keys.
 
 Your best result on each night is kept in the browser, and so is the rehearsal. A reload comes back to the same moment, paused, and a new tab takes up the rehearsal that was saved last. If a saved rehearsal ended the night's own trouble, it opens without that move, and without any injection of the same slowdown while the trouble lasted. Best results stay as they were saved.
+
+## Keeping the line moving
+
+The console's own pace is cautious, and on a small checkout it can round down to nobody. "Admit at least" asks for more, in shoppers a minute.
+
+- It's a whole number from 0 to 6,000, with or without a thousands comma. It starts at 0, and can be changed until closing.
+- It takes effect on Enter, or on leaving the field. Anything else is refused with its reason, and the setting stays as it was. Typing sets off none of the page's keys.
+- In a step, the console admits its own pace or a sixth of this number, rounded up, whichever is more. It admits fewer only if the line is shorter, or if no more fit under the limit. A held gate stays held, and a closed one closed.
+- Batches by hand don't count toward it, and a shortfall is never made up later.
+- The gate and the floor show the rate that results. When the setting has raised it, the gate says "That's the least that you asked for." When the limit holds it below the setting, the gate says that instead.
+- Each change is logged. Entering the same number again isn't a change.
+- It's kept through a reload, going back and choosing another night, each change at its own time. Starting over puts it back to 0.
+- The replays for the savings repeat it. The debrief's two rivals don't use it.
 
 ## A night of your own
 
@@ -104,12 +121,13 @@ Everything else is only tested: the shoppers' behavior, which features the conso
 - "Pauses" could mean the clock or the gate, so both can be paused.
 - A feature can't be switched on while something that it needs is off.
 - The projection counts the last try of a payment that's stuck now, but not the retries of those that will get stuck later. So a real overload is worse than its projection.
-- The console keeps to a steady pace, so it can leave people waiting though a few more would fit under the limit.
+- The console keeps to a steady pace, so it can leave people waiting though a few more would fit under the limit. A least rate takes that room at once, so a high one sends shoppers through in lumps.
 - Of the keys, only Step repeats while it's held down.
 - The doors close after half an hour, and those inside may finish.
 - Going back to 20:00:00, with nobody let in by hand, is before the doors open. So the tab then has its night as it now stands.
 - A slowdown that's injected before opening is dropped on choosing a night that has it as trouble at 20:00, and doesn't come back with the next choice.
-- The steady pace is in whole shoppers. So the smallest checkouts can admit nobody while slowdowns overlap, even with the shop empty.
+- The steady pace is in whole shoppers. So the smallest checkouts can admit nobody while slowdowns overlap, even with the shop empty, unless a least rate is set.
+- A least rate that's refused stays in its field to be corrected, beside the setting that still stands. It's cleared when the doors close, or the sale starts over, goes back a minute or changes night.
 - A name's characters are counted as a reader sees them, so an emoji or an accented letter is one.
 - The form shows its problems from the first press of Save. Saving a night that another tab has just deleted brings it back, with no best.
 - Putting the same troubles in another order isn't a change, and keeps the best.
