@@ -1,5 +1,6 @@
 import json
 import test_tabs { BrowserTab, css, open_blank_tab, open_tab }
+import ./costs { Slowdown }
 import ./figures { Figures, Trouble }
 import ./moves { Move }
 import ./nights { Name, Night, OwnNight }
@@ -30,6 +31,15 @@ pub const stampede = Figures {
   payments_a_second: 100,
   buyer_percent: 20,
   troubles: [],
+}
+
+// With a limit of 50%, its own pace rounds down to nobody for the first three minutes.
+pub const stall = Figures {
+  at_door: 20,
+  arrivals: [0],
+  payments_a_second: 1,
+  buyer_percent: 95,
+  troubles: Slowdown.all.map(slowdown => Trouble { slowdown, minute: 0 }),
 }
 
 pub fn night_of(figures: Figures) -> Night { :own(OwnNight { id: "a", name: "Diwali", figures }) }

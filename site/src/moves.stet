@@ -8,6 +8,11 @@ import ./figures
 // The most that checkout's load may be projected to reach, as a percentage of its capacity.
 pub type Limit = Int where 50 <= it <= 100
 
+pub const max_least_rate = 6000
+
+// The fewest shoppers a minute that the console should admit, while they fit under the limit.
+pub type LeastRate = Int where 0 <= it <= max_least_rate
+
 // A batch that no line is longer than.
 pub const whole_line = u32(figures.max_crowd)
 
@@ -19,6 +24,7 @@ pub type Move =
   | hand_back(feature: Feature)
   | use_autopilot(on: Bool)
   | slow(slowdown: Slowdown, on: Bool)
+  | set_least_rate(rate: LeastRate)
 
 pub Move is Json
 

@@ -104,6 +104,15 @@ test "another night keeps the settings, but not a batch that was let in" {
     == played(:gremlins, [(:set_limit(60), 0), (:switch(:coupons, false), 0)])
 }
 
+test "the savings' replays repeat the least rate, and the rivals don't use it" {
+  set_time_limit(120s)
+  var sale = played(:lanterns, [(:set_least_rate(1200), 2), (:set_least_rate(1000), 0)])
+  sale.run_until(the_end)
+  expect keeping(sale, [:videos]).history[..3].map(sample => sample.admitted) == [200, 200, 167]
+  expect hands_off(sale) == hands_off(Sale(:lanterns))
+  expect without_gate(sale) == without_gate(Sale(:lanterns))
+}
+
 test "another night doesn't keep this one's trouble" {
   sale = played(night_of(troubled_diwali), [(:slow(:bank, true), 0)])
   expect moved_to(sale, :gremlins) == played(:gremlins, [(:slow(:bank, true), 0)])

@@ -7,7 +7,7 @@ import ./forecast { horizon, load_of_all, load_of_one }
 import ./gate
 import ./habits
 import ./line { Line, Shopper }
-import ./moves { Actor, Entry, Limit, Move }
+import ./moves { Actor, Entry, LeastRate, Limit, Move }
 import ./nights { Night, strikes }
 import ./shop { Activity, Shop }
 
@@ -29,6 +29,7 @@ pub type Sale {
   pub readonly shop: Shop = Shop(),
   pub readonly board: Switchboard = Switchboard(),
   pub readonly limit: Limit = 85,
+  pub readonly least_rate: LeastRate = 0,
   pub readonly is_held: Bool = false,
   // Whether the console may switch features. It leaves alone those that the engineer has pinned.
   pub readonly has_autopilot: Bool = true,
@@ -140,7 +141,15 @@ pub fn Sale.latest_load(self) -> Int {
 
 pub fn Sale.longest_wait(self) -> Int { @line.longest_wait(@now) }
 
-// How many the console will admit in the coming tick.
+// How many the console would ask for in the coming tick, if no least rate were set.
+pub fn Sale.own_pace(self) -> Size {
+  gate.pace(@projection(), forecast.footprint(@prices()), @limit_load())
+}
+
+pub fn Sale.least_a_tick(self) -> Size { @least_rate.ceil_div(ticks_a_minute) }
+
+// How many the console will admit in the coming tick. A least rate can outdo the console's own
+// pace, but never the limit.
 pub fn Sale.allowance(self) -> Size {
   claim result <= @line.waiting.size
   claim if @is_held or not @are_doors_open() { result == 0 }
@@ -150,8 +159,8 @@ pub fn Sale.allowance(self) -> Size {
 
   if @is_held or not @are_doors_open() { return 0 }
   (projected, footprint, limit) = (@projection(), forecast.footprint(@prices()), @limit_load())
-  wanted = min(@line.waiting.size, gate.pace(projected, footprint, limit))
-  gate.room_for(wanted, projected, footprint, limit)
+  pace = max(gate.pace(projected, footprint, limit), @least_a_tick())
+  gate.room_for(min(@line.waiting.size, pace), projected, footprint, limit)
 }
 
 // Plays one tick.
@@ -308,6 +317,10 @@ pub fn Sale.make(edit self, move: Move, actor: Actor) -> Bool {
   match move {
     :hold_gate(is_held) => @is_held = is_held
     :set_limit(percent) => @limit = percent
+    :set_least_rate(rate) => {
+      if rate == @least_rate or not @are_doors_open() { return false }
+      @least_rate = rate
+    }
     :let_in(count) => {
       if not @can_let_in() { return false }
       @admit(count)

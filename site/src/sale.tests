@@ -1,5 +1,5 @@
 import ./figures { Figures, Trouble }
-import ./helpers { night_of, play, stampede, troubled_diwali }
+import ./helpers { night_of, play, stall, stampede, troubled_diwali }
 
 fn projected_peak(sale: Sale) -> Int { forecast.peak(sale.projection()).load }
 
@@ -61,6 +61,65 @@ test "nobody gets in after closing, and a finished sale stays as it is" {
   expect not sale.make(:switch(:videos, false), :engineer) and sale == finished
 }
 
+fn opening_with(night: Night, rate: LeastRate) -> Sale {
+  var sale = Sale(night)
+  expect sale.make(:set_least_rate(rate), :engineer)
+  sale
+}
+
+fn admissions(sale: Sale) -> List<Int> { sale.history.map(sample => sample.admitted) }
+
+test "a sixth of the least rate, rounded up, is admitted if that's more than the console's pace" {
+  (rate, admitted): (LeastRate, Int) =
+    each((1, 147), (882, 147), (883, 148), (1000, 167), (6000, 1000))
+  expect opening_with(:lanterns, rate).allowance() == admitted
+}
+
+test "a least rate moves a line whose pace rounds down to nobody" {
+  var sale = Sale(night_of(stall))
+  expect sale.make(:set_limit(50), :engineer)
+  play(edit sale, 2)
+  expect sale.make(:set_least_rate(1), :engineer)
+  play(edit sale, 2)
+  expect admissions(sale) == [0, 0, 1, 1]
+}
+
+// Each shopper's load peaks at 4,359, so 1,949 who come in together just fit under 85%.
+test "a least rate admits just as many as fit under the limit" {
+  var sale = opening_with(:lanterns, 6000)
+  expect sale.make(:let_in(1500), :engineer) and sale.allowance() == 449
+  expect sale.make(:let_in(449), :engineer) and sale.allowance() == 0
+  expect projected_peak(sale) <= sale.limit_load()
+}
+
+test "a least rate admits nobody while the projection is over the limit" {
+  var sale = opening_with(:lanterns, each(1, 6000))
+  expect sale.make(:let_in(3000), :engineer)
+  play(edit sale, 6)
+  expect sale.line.admitted == 3000
+}
+
+test "a batch doesn't count toward the least rate, and a shortfall isn't made up" {
+  var sale = opening_with(:lanterns, 1200)
+  expect sale.make(:hold_gate(true), :engineer)
+  play(edit sale, 2)
+  expect sale.make(:hold_gate(false), :engineer) and sale.make(:let_in(250), :engineer)
+  play(edit sale, 2)
+  expect admissions(sale) == [0, 0, 200, 200]
+}
+
+test "the least rate can be changed until closing, and admits nobody after it" {
+  var sale = Sale(:lanterns)
+  expect sale.make(:set_limit(50), :engineer)
+  play(edit sale, closing_tick - 1)
+  expect sale.make(:set_least_rate(600), :engineer)
+  expect not sale.make(:set_least_rate(600), :engineer)
+  sale.step()
+  expect not sale.make(:set_least_rate(6000), :engineer) and sale.least_rate == 600
+  sale.run_until(the_end)
+  expect not sale.line.waiting.is_empty() and admissions(sale)[closing_tick..].sum() == 0
+}
+
 // This looks only at who is inside and what's running, and not at what the rules say they did.
 test "the three rules hold whatever the engineer does" (night: Night, turns: List<(Move, u8)>) {
   var sale = Sale(night)
@@ -87,6 +146,7 @@ data Watcher {
   waiting: List<(Int, Int)> = [],
   joined: Int = 0,
   shut_ticks: Int = 0,
+  least_rate: Int = 0,
   trouble: Map<Slowdown, Int> = Map(),
   injected: Map<Slowdown, Int> = Map(),
 }
@@ -146,6 +206,7 @@ fn Watcher.make(edit self, edit sale: Sale, move: Move) {
   @see_admitted(sale, min(asked, @waiting.size))
   expect_needs_met(sale.board)
 
+  if move is :set_least_rate(rate) and sale.now < 180 { @least_rate = rate }
   if move is :slow(slowdown, on) and not @trouble.has(slowdown) {
     if on { @injected[slowdown] = 18 } else { _ = @injected.swap_remove(slowdown) }
   }
@@ -155,7 +216,7 @@ fn Watcher.make(edit self, edit sale: Sale, move: Move) {
 
 fn Watcher.step(edit self, edit sale: Sale) {
   (shop, board, pinned) = (copy sale.shop, copy sale.board, copy sale.pinned)
-  (now, prices) = (sale.now, plain_prices(sale))
+  (now, prices, waiting) = (sale.now, plain_prices(sale), @waiting.size)
   sale.step()
   count = sale.shop.entered - shop.entered
   @see_admitted(sale, count)
@@ -163,12 +224,20 @@ fn Watcher.step(edit self, edit sale: Sale) {
   expect (sale.line.waiting.size, sale.line.joined) == (@waiting.size, @joined)
   @see_slowdowns(sale)
 
-  projected = forecast.with_newcomers(forecast.project(shop, now, prices), prices, count)
+  inside = forecast.project(shop, now, prices)
+  projected = forecast.with_newcomers(inside, prices, count)
   one_percent = if sale.night is :own(own) { own.figures.payments_a_second * 6400 } else { 100_000 }
-  is_over_limit = projected.any(load => load > sale.limit * one_percent)
+  limit = sale.limit * one_percent
+  is_over_limit = projected.any(load => load > limit)
   if is_over_limit { @shut_ticks += 1 }
   expect count == 0 or not (is_over_limit or sale.is_held or now >= 180)
   expect sale.history[now].prices(sale.checkout()) == prices
+
+  // An open gate admits the greater of the two rates, unless the line or the room runs out first.
+  pace = gate.pace(inside, forecast.footprint(prices), limit)
+  wanted = min(max(pace, (@least_rate + 5) / 6), waiting)
+  is_full = forecast.with_newcomers(inside, prices, count + 1).any(load => load > limit)
+  expect count == wanted or (count < wanted and (is_full or sale.is_held or now >= 180))
 
   expect_needs_met(sale.board)
   for feature in pinned { expect sale.board.is_on(feature) == board.is_on(feature) }
@@ -217,6 +286,12 @@ fn watch(night: Night, moves: [(Int, Move)]) -> Int {
 
 test "the three rules hold through each night's own trouble" {
   expect watch(each(Night.lanterns, :shout_out, :gremlins), []) > 0
+}
+
+test "the three rules hold all night under a least rate, however high" {
+  set_time_limit(120s)
+  night = each(Night.lanterns, :shout_out, :gremlins, night_of(troubled_diwali), night_of(stall))
+  _ = watch(night, [(0, :set_least_rate(each(1, 1000, 6000)))])
 }
 
 test "each night's trouble runs its course, though every slowdown is worked at every tick" {
