@@ -33,7 +33,7 @@ pub fn Draft.of_night(night: OwnNight) -> Draft {
 }
 
 // Reads "1200" or "1,200". A comma anywhere else may have been meant as a separator or a point.
-fn whole_number(text: Str) -> Int? {
+pub fn whole_number(text: Str) -> Int? {
   groups = unicode.trim(text).split(',').list()
   is_grouped = 1 <= groups[0].size <= 3
     and not groups[0].starts_with("0")
@@ -90,7 +90,7 @@ pub fn Draft.problem(self, field: Field, others: Shelf) -> Text? {
   }
 }
 
-fn whole_number_from(low: Int, high: Int) -> Text {
+pub fn whole_number_from(low: Int, high: Int) -> Text {
   "a whole number from {low} to {high.with_commas()}"
 }
 

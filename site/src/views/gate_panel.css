@@ -6,6 +6,15 @@
 .verdict strong { color: var(--tone); font-size: 1.15rem; }
 .verdict p { margin: 0; font-size: 0.82rem; line-height: 1.3; }
 
+.least { display: grid; grid-template-columns: 1fr 5.5rem auto; align-items: center; gap: 0.2rem 0.5rem; }
+.least input { min-width: 0; text-align: right; }
+
+/* A refusal takes the hint's place, so that a button doesn't move away from the press that left the field. */
+#about-least-rate { grid-column: 1 / -1; display: grid; }
+#about-least-rate small { grid-area: 1 / 1; }
+.covered { visibility: hidden; }
+.problem { color: var(--rose); }
+
 .limit { gap: 0.1rem; }
 .limit span { display: flex; justify-content: space-between; }
 .limit input { width: 100%; height: 1.4rem; min-height: 0; }

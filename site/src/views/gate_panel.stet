@@ -1,8 +1,9 @@
 // What the gate is doing and why, and the engineer's say in it.
 import icons { Icon }
 import ../clock
+import ../draft { whole_number, whole_number_from }
 import ../forecast
-import ../moves { Limit, whole_line }
+import ../moves { LeastRate, Limit, max_least_rate, whole_line }
 import ../rehearsal
 
 table Batch | label: Str | count: u32 {
@@ -24,6 +25,8 @@ pub view GatePanel() {
       </button>
     </header>
     <Verdict/>
+    // What was typed for one sale isn't carried into another, or past closing.
+    <LeastRateField key={(rehearsal.sale_number, @is_closed)} is_closed={@is_closed}/>
     <label class="limit">
       <span>"Limit on projected load"<strong>"{rehearsal.sale.limit}%"</strong></span>
       <input
@@ -44,6 +47,47 @@ pub view GatePanel() {
     </div>
   </section>
 }
+
+view LeastRateField(is_closed: Bool) {
+  live setting = rehearsal.sale.least_rate.with_commas()
+  var text = @setting
+  var is_refused = false
+
+  fn enter() {
+    rate = read_least_rate(@text)
+    @is_refused = rate is none
+    _ = rehearsal.make(:set_least_rate(rate else return))
+    @text = @setting
+  }
+
+  <div class="least">
+    <label for="least-rate">"Admit at least"</label>
+    <input
+      id="least-rate"
+      autocomplete="off"
+      inputmode="numeric"
+      enterkeyhint="done"
+      aria-describedby="least-rate-unit about-least-rate"
+      aria-invalid={@is_refused}
+      disabled={is_closed}
+      value={edit @text}
+      on.change={enter()}
+    />
+    <span id="least-rate-unit">"a minute"</span>
+    <div id="about-least-rate">
+      <small class.covered={@is_refused}>
+        "Keeps the line moving, for as long as the limit has room."
+      </small>
+      if @is_refused {
+        <small class="problem" role="alert">
+          "Enter {whole_number_from(0, max_least_rate)}. It's still {@setting}."
+        </small>
+      }
+    </div>
+  </div>
+}
+
+fn read_least_rate(text: Str) -> LeastRate? { LeastRate.of(try whole_number(text)) }
 
 view BatchButton(batch: Batch) {
   <LetInButton
@@ -106,5 +150,16 @@ fn verdict() -> Words {
 
   rate = (rehearsal.allowance * clock.ticks_a_minute).with_commas()
   verb = if rehearsal.has_started { "Admitting" } else { "Ready to admit" }
-  Words { title: "{verb} {rate} a minute", reason: "That's a pace checkout can keep up with." }
+  Words { title: "{verb} {rate} a minute", reason: reason_for_rate() }
+}
+
+fn reason_for_rate() -> Text {
+  least = rehearsal.sale.least_a_tick()
+  if rehearsal.allowance < least {
+    "The limit has no room for the {rehearsal.sale.least_rate.with_commas()} that you asked for."
+  } else if rehearsal.allowance == least and least > rehearsal.sale.own_pace() {
+    "That's the least that you asked for."
+  } else {
+    "That's a pace checkout can keep up with."
+  }
 }
