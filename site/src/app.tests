@@ -101,6 +101,12 @@ test "the sale waits while the help is open, and doesn't hear its keys" {
   expect not tab.is_visible("Three rules always hold") and tab.is_visible("Play")
 }
 
+test "the help explains the least rate" {
+  tab = open_console()
+  tab.click("How it works")
+  expect tab.has_text(css(".help"), "set “Admit at least” to as many as 6,000 shoppers a minute")
+}
+
 test "random use doesn't break the page" {
   set_time_limit(120s)
   open_console().run_random_steps(60)
