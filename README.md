@@ -71,7 +71,7 @@ These proofs cover every night that can be described, as well as the three.
 
 **2. Nobody new is admitted automatically while the projected checkout load exceeds its limit.** (`sale.stet`, `gate.stet`, `forecast.stet`, `app.stet`)
 
-- Proved of a tick: it admits nobody while any part of the projection is over the limit, or while the gate is held. If it does admit anyone, the projection of the shop with them inside is within the limit. It never changes the limit or releases the gate.
+- Proved of a tick, whatever the least rate: it admits nobody while any part of the projection is over the limit, or while the gate is held. If it does admit anyone, the projection of the shop with them inside is within the limit. It never changes the limit or releases the gate.
 - Proved of the projection: it's the sum of what the odds say each browsing shopper will cost, and one more try for each stuck payment. No browsing shopper counts for nothing, and the whole of their likely payment is in it.
 - Proved of the page: only a batch button lets anyone in by hand, and only the keys and the panels for the gate, the features and the slowdowns make new moves in your name. So the running clock makes none, and nor does anything else in the background. Changing the night lets nobody in. Going back lets in no batch of a size that isn't in the log, and a reload none of a size that wasn't saved.
 - Only tested: that the prices follow the features and slowdowns, that the crowd keeps to the odds, that going back or reloading repeats each batch once and at its own time, and that the console admits anyone at all and keeps checkout busy. The proof of the page trusts those panels to act only when they're used.
@@ -82,6 +82,12 @@ These proofs cover every night that can be described, as well as the three.
 - Proved: whatever a running feature depends on is running too, whoever does the switching. While the sale lasts, a switch is refused only when it would break that.
 - The dependencies are proved to be just these. Review photos need Reviews, and Review videos need Review photos. Suggestions need Reviews and Live stock, and Bundles need Suggestions. Delivery dates need Live stock, and Gift wrap needs Delivery dates.
 - Only tested: the locks, the reasons for a refusal, switching a whole chain, and that an offer to do so never changes a sale other than the one that it was made for.
+
+**The console admits the least rate, as far as the limit has room.** (`sale.stet`, `gate.stet`)
+
+- Proved: a tick admits no more than the console's own pace or a sixth of the least rate, rounded up, whichever is more. While the gate is open and not held, it admits fewer only if the line is shorter or one more wouldn't fit under the limit.
+- Proved: a new sale's setting is 0, no tick or other move changes it, and it's the last that was set before closing.
+- Only tested: the console's own pace, how the field reads what's typed, the gate's words and the log, that a reload, going back, another night and the savings' replays repeat each change, and that the rivals don't.
 
 **The night's own trouble lasts its full three minutes.** (`sale.stet`, `replay.stet`)
 

@@ -99,7 +99,7 @@ spec fn has_entered(shop: Shop, shopper: Shopper) -> Bool {
 }
 
 pub fn Sale.new(night: Night) -> Sale {
-  claim result.line.admitted == 0
+  claim result.line.admitted == 0 and result.least_rate == 0
   claim has_full_trouble(result)
   claim identical(result.night, night)
 
@@ -157,6 +157,16 @@ pub fn Sale.allowance(self) -> Size {
   claim result == 0
     or gate.fits(result, @projection(), forecast.footprint(@prices()), @limit_load())
 
+  // It's the console's own pace or a sixth of the least rate, rounded up, whichever is more. An
+  // open gate admits fewer only if the line is shorter, or if no more fit under the limit.
+  spec asked_for = min(@line.waiting.size, max(@own_pace(), (@least_rate + 5) / 6))
+  spec each_one = forecast.footprint(@prices())
+  claim result <= asked_for
+  claim if not @is_held and @are_doors_open() and result < asked_for {
+    not gate.fits(0, @projection(), each_one, @limit_load())
+      or not gate.fits(result + 1, @projection(), each_one, @limit_load())
+  }
+
   if @is_held or not @are_doors_open() { return 0 }
   (projected, footprint, limit) = (@projection(), forecast.footprint(@prices()), @limit_load())
   pace = max(gate.pace(projected, footprint, limit), @least_a_tick())
@@ -193,6 +203,9 @@ pub fn Sale.step(edit self) {
 
   // Nor can it wear out anyone's patience by skipping ahead.
   claim @now == old @now + if old @is_over() { 0 } else { 1 }
+
+  // The least rate stays as it was set, however few were admitted.
+  claim @least_rate == old @least_rate
 
   if @is_over() { return }
   admitted = @allowance()
@@ -249,6 +262,7 @@ fn Sale.update_line(edit self) {
 
 spec fn keeps_gate_and_crowd(before: Sale, after: Sale) -> Bool {
   (after.limit, after.is_held, after.now) == (before.limit, before.is_held, before.now)
+    and after.least_rate == before.least_rate
     and identical(after.line, before.line)
     and identical(after.shop, before.shop)
 }
@@ -312,6 +326,8 @@ pub fn Sale.make(edit self, move: Move, actor: Actor) -> Bool {
     == if move is :set_limit(percent) and not old @is_over() { percent } else { old @limit }
   claim @is_held
     == if move is :hold_gate(is_held) and not old @is_over() { is_held } else { old @is_held }
+  claim @least_rate
+    == if move is :set_least_rate(rate) and old @are_doors_open() { rate } else { old @least_rate }
 
   if @is_over() { return false }
   match move {
