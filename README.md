@@ -10,7 +10,7 @@ It's a web page with no server, written in Stet. Stet's pages are experimental, 
 
 ## A question for the owner
 
-**Should "Admit at least" give way to the limit?** It does. Read by itself, the ticket would admit that many whatever the projection says, but the brief says that nobody is admitted automatically while the projection exceeds its limit. So the console admits as many of them as fit under the limit, and nobody while the projection is over it. The line can therefore still slow down or stop, and the gate then says why. Only a batch by hand ignores the limit.
+**Should "Admit at least" give way to the limit?** It does. Read by itself, the ticket would admit that many whatever the projection says, but the brief says that nobody is admitted automatically while the projection exceeds its limit. So the console admits as many of them as fit under the limit, and nobody while the projection is over it. The line can therefore still slow down or stop, and the gate then says why. A high setting even stops it more often, since it takes all the room at once: on Lantern Night, nobody is admitted in 10 of the 180 steps with the setting at 0, in 27 at 1,200, and in 112 at 6,000. Only a batch by hand ignores the limit.
 
 ## How to use it
 
@@ -127,7 +127,7 @@ Everything else is only tested: the shoppers' behavior, which features the conso
 - "Pauses" could mean the clock or the gate, so both can be paused.
 - A feature can't be switched on while something that it needs is off.
 - The projection counts the last try of a payment that's stuck now, but not the retries of those that will get stuck later. So a real overload is worse than its projection.
-- The console keeps to a steady pace, so it can leave people waiting though a few more would fit under the limit. A least rate takes that room at once, so a high one sends shoppers through in lumps.
+- The console keeps to a steady pace, so it can leave people waiting though a few more would fit under the limit.
 - Of the keys, only Step repeats while it's held down.
 - The doors close after half an hour, and those inside may finish.
 - Going back to 20:00:00, with nobody let in by hand, is before the doors open. So the tab then has its night as it now stands.

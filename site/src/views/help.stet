@@ -12,7 +12,7 @@ pub view Help() {
       "Their retries make a real overload worse than its projection."
     </p>
     <p>
-      "That pace is cautious. To keep the line moving, set “Admit at least” to as many as 6,000 shoppers a minute. "
+      "The console's own pace is cautious. To keep the line moving, set “Admit at least” to as many as 6,000 shoppers a minute. "
       "The console then admits whichever is more, but only as many as fit under your limit, and nobody while you hold the gate. "
       "Batches by hand don't count toward it, and a shortfall isn't made up later."
     </p>
