@@ -62,56 +62,67 @@ Before the doors open, "New night" opens a form. Numbers are whole, with or with
 
 ## The rules, and what's proved
 
-These proofs cover every night that can be described, as well as the three.
+The proofs cover the three nights and every night that can be described. A step is ten seconds of the sale, and a move is anything that you or the console does to it.
 
 **1. Shoppers are admitted in the order they joined.** (`line.stet`, `shop.stet`, `sale.stet`)
 
-- Proved: over a whole sale, shoppers enter the shop in the order they joined, by hand too. Nobody is sent away before their patience has run out, and nobody gets in ahead of someone who joined earlier and hadn't yet given up.
-- Only tested: who turns up, and how much patience each is given.
+- Proved: shoppers enter the shop in the order they joined, by hand too. Nobody is sent away before their patience has run out, and nobody gets in ahead of someone who joined earlier and hadn't yet given up.
 
 **2. Nobody new is admitted automatically while the projected checkout load exceeds its limit.** (`sale.stet`, `gate.stet`, `forecast.stet`, `app.stet`)
 
-- Proved of a tick, whatever the least rate: it admits nobody while any part of the projection is over the limit, or while the gate is held. If it does admit anyone, the projection of the shop with them inside is within the limit. It never changes the limit or releases the gate.
-- Proved of the projection: it's the sum of what the odds say each browsing shopper will cost, and one more try for each stuck payment. No browsing shopper counts for nothing, and the whole of their likely payment is in it.
-- Proved of the page: only a batch button lets anyone in by hand, and only the keys and the panels for the gate, the features and the slowdowns make new moves in your name. So the running clock makes none, and nor does anything else in the background. Changing the night lets nobody in. Going back lets in no batch of a size that isn't in the log, and a reload none of a size that wasn't saved.
-- Only tested: that the prices follow the features and slowdowns, that the crowd keeps to the odds, that going back or reloading repeats each batch once and at its own time, and that the console admits anyone at all and keeps checkout busy. The proof of the page trusts those panels to act only when they're used.
-- Also only tested: that a batch button needs an ordinary press (a click, a tap, Enter or Space), and that one press lets in one batch. Tests send it every other event of the pointer, the keys and the focus.
+- Proved: whatever the least rate, a step admits nobody while any part of the projection is over the limit, or while the gate is held. Those whom it does admit don't take the projection over the limit. A step never changes the limit or releases the gate.
+- Proved: the projection adds up the expected cost of every shopper who is browsing, with the whole of their likely payment, and one more try for each stuck payment.
+- Proved: during a rehearsal, only a batch button lets anyone in by hand. Only the keys and the panels for the gate, the features and the slowdowns make new moves in your name, so the running clock makes none. Changing the night lets nobody in.
+- Only tested: that the costs follow the features and slowdowns, that shoppers behave as the projection expects, and that the console's own pace admits anyone at all and keeps checkout busy.
+- Only tested: that those panels act only when you use them, and that a batch takes an ordinary press (a click, a tap, Enter or Space) and comes in once.
 
 **3. A feature is never switched off while another running feature depends on it.** (`features.stet`, `sale.stet`)
 
 - Proved: whatever a running feature depends on is running too, whoever does the switching. While the sale lasts, a switch is refused only when it would break that.
-- The dependencies are proved to be just these. Review photos need Reviews, and Review videos need Review photos. Suggestions need Reviews and Live stock, and Bundles need Suggestions. Delivery dates need Live stock, and Gift wrap needs Delivery dates.
-- Only tested: the locks, the reasons for a refusal, switching a whole chain, and that an offer to do so never changes a sale other than the one that it was made for.
+- Proved: the dependencies are just these. Review photos need Reviews, and Review videos need Review photos. Suggestions need Reviews and Live stock, and Bundles need Suggestions. Delivery dates need Live stock, and Gift wrap needs Delivery dates.
+- Only tested: switching a whole chain, and that an offer to do so changes only the sale that it was made for.
 
 **The console admits the least rate, as far as the limit has room.** (`sale.stet`, `gate.stet`)
 
-- Proved: a tick admits no more than the console's own pace or a sixth of the least rate, rounded up, whichever is more. While the gate is open and not held, it admits fewer only if the line is shorter or one more wouldn't fit under the limit.
-- Proved: a new sale's setting is 0, no tick or other move changes it, and it's the last that was set before closing.
-- Only tested: the console's own pace, how the field reads what's typed, the gate's words and the log, that a reload, going back, another night and the savings' replays repeat each change, and that the rivals don't.
+- Proved: a step admits the console's own pace or a sixth of the least rate, rounded up, whichever is more. While the gate is open and not held, it admits fewer only if the line is shorter or no more fit under the limit.
+- Proved: the setting starts at 0, and changes only when it's set before closing.
 
 **The night's own trouble lasts its full three minutes.** (`sale.stet`, `replay.stet`)
 
-- Proved: it's under way for every tick of those three minutes, and is due to end when they're up, whatever moves are made. That holds in a replay too, whatever was saved.
-- Only tested: that it then slows the shop, that its row shows the countdown and no button, and that any other slowdown can be injected and ended.
+- Proved: once trouble has struck, it lasts three minutes or until the sale is over, whatever moves are made. That holds in a replay too, whatever was saved.
+- Proved: any slowdown is gone when its countdown ends, before the console next chooses a feature.
+- Only tested: that trouble strikes at the time that its night gives, that it slows the shop, and that any other slowdown can be injected and ended.
 
 **A rehearsal keeps its figures, and a best belongs to the figures that earned it.** (`sale.stet`, `replay.stet`, `shelf.stet`)
 
-- Proved: no tick or move changes a sale's night, and its script and all its replays have that same night. A result becomes a best only of its own night, and only if that still has the same figures. Renaming keeps a best, and no edit or deletion leaves one with other figures.
-- Only tested: that the page passes on the right night and result, that they come back from the browser's storage as they were, and that a tab follows an edit only before the doors open.
+- Proved: no step, move or replay changes a rehearsal's night.
+- Proved of your own nights: a result becomes a best only of the night that it was played on, and only if that still has the same figures. Renaming keeps a best, and changing the figures clears it.
+- Only tested: that the page records the right night and result, the three nights' bests, and that a tab follows an edit only before the doors open.
 
 **No night outside the limits is played.** (`figures.stet`, `nights.stet`, `shelf.stet`)
 
-- The limits on the figures, and on a name's length, are part of their types. They're checked whenever a night is built or read from storage.
-- Proved: at most six nights are kept, and the page's delete only follows a yes to its question.
-- Only tested: that names differ, how the form reads what's typed, and that a bad saved night is left out alone.
+- Checked whenever a night is made or read from storage: the limits on its figures, and the length of its name.
+- Proved: at most six nights are kept, and the page deletes one only after a yes to its question.
+- Only tested: that a valid night is accepted, that names differ, and that saving or deleting a night, or finding a bad one in storage, leaves the others alone.
 
-It's also proved that the debrief's five endings add up to the number who joined, but only tested that each has the right label and figure. (`report.stet`) And it's proved that a slowdown is gone once its time is up, before the console next chooses a feature. (`sale.stet`)
+**The debrief accounts for everyone.** (`report.stet`)
 
-The proofs are about calls that return, so they don't rule out a panic. Indexes, sums and preconditions that the compiler can't prove are checked at run time. Stet's claims about pages are experimental.
+- Proved: its five endings add up to the number who joined.
 
-Everything else is only tested: the shoppers' behavior, which features the console chooses, the savings, the replays, what's saved in the browser, and all that the page shows. Tests also check the three rules at every tick of whole nights, with drawn moves, through each night's trouble and past closing time. The floor's picture is only sampled at a few points.
+**What no proof covers.** Whatever isn't called proved above is only tested. That includes these, which several rules rely on:
 
-**The projection is an expectation, and a real tick can be well off it.** On the three nights with no moves, looking one tick or three minutes ahead while prices stay the same, it misses by about 3% of capacity on average, and by up to 15%. It leans neither way. So under the usual limit of 85%, the real load reaches 96% with nothing going wrong, and under a limit of 95% it can pass capacity. A small checkout is lumpier, since at 1 payment a second each payment is 10% of a tick's capacity.
+- **The crowd:** who turns up, how long they'll wait, and who buys.
+- **Reloading, going back and the debrief's replays:** that each repeats the right moves, once and at their own time. A replay is proved to keep the three rules, and going back never invents a new size of batch. Nothing proves that a reload brings back just what was saved, or adds no batch of its own.
+- **The console's choice of features, and what each sacrifice saved.**
+- **All that the page reads and shows:** the fields, the gate's reasons, the log, the charts and the debrief's figures. The floor's picture is only sampled at a few points.
+
+Tests also check the three rules at every step of whole nights, with random moves, through each night's trouble and past closing time.
+
+The proofs don't rule out a panic, since whatever index or sum the compiler can't prove safe is checked as the page runs. Stet's proofs about pages are experimental.
+
+**The limit bounds the projection, and the real load can be well above it.** On the three nights with no moves, the projection misses by about 3% of capacity on average, and by up to 15%, as long as no feature or slowdown changes meanwhile. It leans neither way. So under the usual limit of 85%, the real load there reaches 96% with nothing going wrong.
+
+A higher limit, a least rate or a night of your own can take it past capacity with no slowdown at all. Under 85%, The Shout-out reaches 110% with a least rate of 3,000. A night with 70,000 at the door, 1,000 arrivals a minute and 30% buyers reaches 115% at 16 payments a second, and 153% at 1.
 
 ## What the owner has settled
 
