@@ -32,3 +32,43 @@ All of it was on the built page in Chromium, apart from a sweep of 72 whole nigh
 - **Saved work.** Two tabs, leaving the site and coming back, and editing a night's troubles. Cutting the saved nights' text short by hand hides all of them without a word, but no ordinary use was found that does that.
 
 No other browser and no real phone was tried.
+
+## 2027-01-09, second review, at c14001c
+
+Two bugs, both in the top bar on a small screen. The first loses moves. This review looked where the one above didn't, and the code hasn't changed since, so that one's bug is still open.
+
+Touch was Chromium's emulation of a phone, which gets larger buttons than a narrow window with a mouse. The exact widths may differ with a real phone's fonts.
+
+### Bug: the clock's buttons change places, so a second tap goes back a minute or ends the night
+
+- **Input A.** On a touch screen 375 pixels wide, step to 20:01:00 on Lantern Night, let in 250, and switch Gift wrap off. Tap Play, wait a second, and tap the same spot to pause.
+- **Right answer.** The sale pauses at 20:01:30 with both moves. Play and Pause are one button, and the ticket asks for a page that's good on a phone.
+- **What it did.** Pause jumped to the far left of the next row, and "Go back a minute" took its place. The clock went to 20:00:30 and the log was empty. Both moves were gone with no question, and stayed gone after a reload. The buttons swap like this at every width from 364 to 377.
+- **Input B.** On a touch screen 412 pixels wide, tap Play. Two seconds later, tap "Step ten seconds" twice, half a second apart.
+- **Right answer.** The sale is paused, two steps on.
+- **What it did.** The first tap paused it at 20:01:00, and "Skip to the end" took Step's place. The second played the rest of the night, and showed the debrief at 20:35:00. The buttons swap like this from 408 to 421 and from 452 to 465, and with a mouse from 357 to 369 and from 389 to 401.
+
+### Bug: on a phone held sideways, "Skip to the end" is off the screen
+
+- **Input.** Open the page on a touch screen of 844 by 390.
+- **Right answer.** The page fits the screen, with all of the clock's buttons, as it does at 812 and at 896.
+- **What it did.** The page was 886 pixels wide, and the button lay from 841 to 885, with no sign that it was there. Scrolling sideways to it cuts off the clock and the start of each label. The button runs past the edge at every width from 832 to 884, and from 1,152 to 1,208, which includes tablets.
+
+### For the owner to decide
+
+1. **A night's only move can lose orders, and still be shown as saving them.** On Lantern Night, switch Coupons off before opening, and skip to the end. The debrief says "1,188 fewer than the console gets on its own", and credits Coupons with +36 orders saved, in green. On Gremlins, Gift wrap gives 395 fewer and +977. The savings' replay repeats the console's other switches at their old times, while the rival chooses afresh. That's deliberate, and the ticket's case 3 has figures from it, but neither the page nor the README says so.
+2. **Scrolling a phone can change the limit.** A swipe up that began on the slider's track scrolled the page, and set the limit from 85% to 56%. It's logged, but the log is far below.
+3. **Escape throws away a filled-in night,** without asking. "New night" then opens empty.
+4. **A blank cell in pasted arrivals moves the later minutes up.** A spreadsheet row of 100, a blank and 300 is read as 100 and 300, so the second minute has 300. Only the preview shows it.
+
+### What was tried
+
+It was all on the built page in Chromium, apart from the known answers and a sweep of 16 own nights, which went through the rules.
+
+- **Older saved work.** Seven rehearsals with moves were saved by the builds at 29073dd and 88e0bc6, and opened in this one. Each had the same figures and log, and went on to the same debrief.
+- **The savings.** With the console's switching off, 12 sacrifices each matched the difference between two real rehearsals, in orders and in failures. All six columns sort rightly both ways, losses too.
+- **Touch.** Every width from 300 to 480 and from 800 to 1,260 for the top bar. Swipes, and what a second tap would hit as a dialog, an offer or the debrief goes.
+- **Storage.** Blocked, full, and full and then freed: the page warned and went on, and kept its nights once there was room. A finished tab gave no best to a night that another had edited. A rehearsal with 5,000 moves of the limit reloaded to the same figures.
+- **Odd input.** A crowd of one who joins in the last step, a page served without HTTPS, numbers with no-break spaces, signs or 20 digits, and the keys with Ctrl, Alt or Meta, or behind "Start over?".
+
+No other browser and no real phone was tried.
