@@ -94,6 +94,13 @@ pub fn figure(tab: BrowserTab, name: Str) -> List<Text> {
   tab.texts(css("[data-figure='{name}'] dd"))
 }
 
+// A feature's orders saved and failures avoided, in the debrief's table.
+pub fn saving_shown(tab: BrowserTab, feature: Str) -> (Text, Text) {
+  row = tab.texts(css(".savings tbody tr > :first-child")).find(feature) else panic("no row")
+  cells = tab.texts(css(".savings tbody tr:nth-child({row + 1}) > *"))
+  (cells[6], cells[5])
+}
+
 pub fn time_shown(tab: BrowserTab) -> Text { tab.texts(css(".clock time")).join("") }
 
 // A page and a plain sale that are given the same moves, so that one can be read against the other.

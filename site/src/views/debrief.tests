@@ -1,5 +1,5 @@
 import test_tabs { BrowserTab, css, wait }
-import ../helpers { open_console, open_twins, percent_text, time_shown }
+import ../helpers { open_console, open_twins, percent_text, saving_shown, time_shown }
 import ../replay
 import ../sale { Sale }
 
@@ -109,6 +109,50 @@ test "a lone sacrifice is credited with the failures that a night without it has
   avoided = failed_before - number(tab.texts(css("[data-ending=failed] dd"))[0])
   shown = tab.texts(css(".savings tbody :is(td, th)"))[5]
   expect avoided != 0 and number(shown.replace("−", "-")) == avoided
+}
+
+test "a sacrifice that loses orders is shown as losing what a night that keeps it has more" {
+  set_time_limit(120s)
+  tab = open_console()
+  tab.click("Coupons")
+  finish(tab)
+  expect tab.is_visible("17,005 orders completed")
+  expect saving_shown(tab, "Coupons") == ("−1,243", "0")
+  expect saving_shown(tab, "Delivery dates") == ("+317", "+216")
+  expect saving_shown(tab, "Gift wrap") == ("+326", "+57")
+  for label in ["Rehearse again", "Coupons", "Coupons"] { tab.click(label) }
+  finish(tab)
+  expect tab.is_visible("18,248 orders completed")
+}
+
+test "the console's own sacrifices are compared with nights on which it chooses afresh" {
+  set_time_limit(120s)
+  tab = open_console()
+  finish(tab)
+  expect saving_shown(tab, "Coupons") == ("−55", "0")
+  expect saving_shown(tab, "Live stock") == ("+313", "0")
+  expect saving_shown(tab, "Gift wrap") == ("+1,240", "+88")
+}
+
+test "a console that may not switch doesn't in the replays either" {
+  set_time_limit(120s)
+  tab = open_console()
+  tab.click("The console may switch them")
+  tab.click("Gift wrap")
+  finish(tab)
+  expect tab.is_visible("15,566 orders completed")
+  expect saving_shown(tab, "Gift wrap") == ("+986", "+9")
+}
+
+test "a sacrifice is compared with never making it, and not with the console's timing" {
+  set_time_limit(120s)
+  tab = open_console()
+  tab.click("Gremlins")
+  tab.click("Gift wrap")
+  finish(tab)
+  expect tab.texts(css("hgroup > *"))
+    == ["14,101 orders completed", "That's 395 fewer than the console gets on its own."]
+  expect saving_shown(tab, "Gift wrap") == ("+668", "0")
 }
 
 test "each run's chart and figures are its own, and the rivals meet an injected slowdown too" {
