@@ -1,6 +1,8 @@
 import ./features { Feature }
 import ./figures { Figures }
 import ./helpers { diwali, night_of, stampede, troubled_diwali }
+import ./moves { Move }
+import ./nights { Night }
 import ./sale { the_end }
 
 // Plays Lantern Night with no help from the console, and these features off from the start.
@@ -25,6 +27,66 @@ test "a sacrifice is worth the difference from a night that didn't make it" {
   // Videos need photos, and aren't given the credit for those.
   expect videos.orders_saved == with_photos.shop.orders - night_without([:coupons]).shop.orders
   expect coupons.orders_saved == sale.shop.orders - night_without([:videos, :photos]).shop.orders
+}
+
+// All that a feature can't run without, however indirectly.
+fn all_needs(feature: Feature) -> List<Feature> {
+  feature.needs().flat_map(needed => [needed] + all_needs(needed))
+}
+
+// Plays a night as an engineer could, and not by replay.stet. They set the kept features on before
+// opening, so that the console leaves those alone, and don't touch them again.
+fn rehearsed(night: Night, moves: [(Int, Move)], kept: [Feature]) -> Sale {
+  var sale = Sale(night)
+  for feature in kept { expect sale.make(:switch(feature, true), :engineer) }
+  for (tick, move) in moves {
+    sale.run_until(tick)
+    if move is :switch(feature, _) | :hand_back(feature) and kept.has(feature) { continue }
+    _ = sale.make(move, :engineer)
+  }
+
+  sale.run_until(the_end)
+  sale
+}
+
+fn expect_real_savings(night: Night, moves: [(Int, Move)]) {
+  sale = rehearsed(night, moves, [])
+  made = replay.script_of(sale).moves.map(entry => (entry.tick, entry.move))
+  for saving in ledger.savings(sale.history, sale.checkout()) {
+    needs = all_needs(saving.feature)
+    given_up = rehearsed(night, made, needs).shop
+    kept = rehearsed(night, made, needs + [saving.feature]).shop
+    found = appraise(sale, saving)
+    expect (saving.feature, found.orders_saved, found.failures_avoided)
+      == (saving.feature, some(given_up.orders - kept.orders), some(kept.failed - given_up.failed))
+  }
+}
+
+test "whatever the moves, a saving is the difference between two nights that can be played" (
+  night: Night,
+  turns: List<(Move, u8)>,
+) {
+  set_time_limit(120s)
+  moves = turns.map(((move, minute)) => (Int(minute % 16) * 6, move))
+  expect_real_savings(night, moves.sorted_by(it => it.0))
+}
+
+// Generated moves seldom come back to the same feature.
+test "so it is where the engineer and the console take turns at a feature" {
+  set_time_limit(120s)
+  expect_real_savings(:gremlins, [
+    (0, :switch(:stock, true)),
+    (0, :switch(:videos, false)),
+    (6, :hand_back(:videos)),
+    (12, :switch(:gift_wrap, false)),
+    (12, :switch(:delivery, false)),
+    (20, :use_autopilot(false)),
+    (24, :hand_back(:stock)),
+    (30, :switch(:delivery, true)),
+    (30, :hand_back(:delivery)),
+    (40, :use_autopilot(true)),
+    (80, :switch(:photos, false)),
+  ])
 }
 
 fn left_alone(figures: Figures) -> Sale {
