@@ -22,9 +22,17 @@ Pick one of three nights, or describe your own, and open the doors. The half hou
 - **Inject slowdowns.** Each night brings some of its own too.
 - **Switch features off.** Each saves some load and puts some buyers off. The console does this too, unless you tell it not to, and leaves alone any that you've switched. A switch that's refused says why, and offers to switch the whole chain. That goes after ten seconds, or as soon as the sale ends, starts over, goes back a minute or changes night.
 
-The debrief reports the completed orders beside what the console gets on its own, and what a shop with no waiting room gets. It finds what each sacrifice saved by replaying the same crowd with and without it. Press `?` for help and the keys.
+The debrief reports the completed orders beside what the console gets on its own, and what a shop with no waiting room gets. Press `?` for help and the keys.
 
 Your best result on each night is kept in the browser, and so is the rehearsal. A reload comes back to the same moment, paused, and a new tab takes up the rehearsal that was saved last. If a saved rehearsal ended the night's own trouble, it opens without that move, and without any injection of the same slowdown while the trouble lasted. Best results stay as they were saved.
+
+## What a sacrifice saved
+
+"Orders saved" and "Failures avoided" are the difference between two nights that you could really play. They compare two replays: one keeps on what the feature needs, and the other keeps on the feature too.
+
+- Both repeat your moves, except any that switches or hands back a kept feature, and skip one that's refused.
+- In both, the console chooses afresh, as your settings allow, and never gives up a kept feature.
+- So a sacrifice is compared with never making it. It can save orders on a night that still ends behind the console on its own, which may have made it at a better time.
 
 ## Keeping the line moving
 

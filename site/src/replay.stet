@@ -74,18 +74,18 @@ pub fn moved_to(sale: Sale, night: Night) -> Sale {
   fresh
 }
 
-// The same night with these features never switched off. Every other switch is tried just when it
-// was made, so that the console can't make up for them by giving up another.
+// The same night as the engineer would have played it, had they pinned these features on before
+// opening and then left them alone. The console chooses afresh among the others.
 pub fn keeping(sale: Sale, kept: [Feature]) -> Sale {
   claim identical(result.night, sale.night)
 
-  repeated = sale.journal.filter(entry => match entry.move {
-    :switch(feature, _) => not kept.has(feature)
-    :use_autopilot(_) => false
-    else => entry.actor != :fate
+  pins = kept.map(feature => by_engineer(0, :switch(feature, true)))
+  repeated = script_of(sale).moves.filter(entry => match entry.move {
+    :switch(feature, _) | :hand_back(feature) => not kept.has(feature)
+    else => true
   })
 
-  play(sale.night, [by_engineer(0, :use_autopilot(false))] + repeated, the_end)
+  play(sale.night, pins + repeated, the_end)
 }
 
 // A fair rival has to face the slowdowns that the engineer injected, for just as long.

@@ -15,9 +15,9 @@ pub fn outcome(sale: Sale) -> Outcome {
 pub fn hands_off(sale: Sale) -> Outcome { outcome(replay.hands_off(sale)) }
 pub fn without_gate(sale: Sale) -> Outcome { outcome(replay.without_gate(sale)) }
 
-// Adds to a saving what it was really worth, by comparing two nights that differ only in whether
-// its feature was kept on. It couldn't have been kept without what it needs, so both nights keep
-// those.
+// Adds to a saving what it was really worth, by comparing a night that keeps its feature on with
+// one that needn't. It couldn't have been kept without what it needs, so both nights keep those.
+// Keeping a feature on keeps on all that it needs, since the switchboard refuses to drop them.
 pub fn appraise(sale: Sale, saving: Saving) -> Saving {
   needs = saving.feature.needs()
   given_up = if needs.is_empty() { sale.shop } else { replay.keeping(sale, needs).shop }

@@ -101,7 +101,8 @@ test "an own night's results, rivals and savings follow its capacity and buyers"
   expect hands_off(sale).orders == 3666
   expect without_gate(sale) is Outcome { orders: 2813, failed: 1328, .. }
   savings = ledger.savings(sale.history, sale.checkout()).filter(it => it.feature == :videos)
-  expect appraise(sale, savings[0]).orders_saved == 203
+  expect appraise(sale, savings[0]).orders_saved == 235
+  expect_real_savings(sale.night, [])
 
   expect left_alone(Figures { ..diwali, payments_a_second: 8 }).shop.orders == 4122
   expect outcome(left_alone(troubled_diwali)) is Outcome { orders: 3242, failed: 39, .. }

@@ -132,6 +132,7 @@ test "the console's own sacrifices are compared with nights on which it chooses 
   expect saving_shown(tab, "Coupons") == ("−55", "0")
   expect saving_shown(tab, "Live stock") == ("+313", "0")
   expect saving_shown(tab, "Gift wrap") == ("+1,240", "+88")
+  expect tab.has_text(css("[aria-label=Savings] .footnote"), "the console chooses afresh")
 }
 
 test "a console that may not switch doesn't in the replays either" {

@@ -1,7 +1,7 @@
 import test_tabs { BrowserTab, css, wait }
 import ../figures { Figures }
 import ../helpers {
-  figure, finish, has_class, open_console, open_with_nights, stall, step, time_shown,
+  figure, finish, has_class, open_console, open_with_nights, saving_shown, stall, step, time_shown,
 }
 
 with test_tabs
@@ -268,11 +268,8 @@ test "a least rate counts in the debrief's savings but not its rivals, until sta
   expect finish(tab) == "18,304"
   wait(1s)
   expect tab.texts(css(".run strong")) == ["18,304", "18,193", "11,827"]
-  for (feature, saved) in [("Gift wrap", "+1,168"), ("Review videos", "+497")] {
-    row = tab.texts(css(".savings tbody tr > :first-child")).find(feature) else panic("no row")
-    expect tab.texts(css(".savings tbody tr > :last-child"))[row] == saved
-  }
-
+  expect saving_shown(tab, "Gift wrap") == ("+1,086", "+18")
+  expect saving_shown(tab, "Review videos") == ("+451", "0")
   tab.click("Rehearse again")
   expect tab.value(least_field) == "0" and verdict_shown(tab)[0] == "Ready to admit 882 a minute"
 }

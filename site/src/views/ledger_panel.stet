@@ -31,7 +31,9 @@ pub view LedgerPanel(savings: List<Saving>, is_final: Bool = false) {
       "Load saved is a share of capacity, averaged over the time off. "
       "Room made is the same work counted in visits. Buyers put off is an estimate. "
       if is_final {
-        "The last two columns compare replays with and without that sacrifice, keeping on whatever the feature needs. "
+        "Orders saved and Failures avoided compare two replays: one keeps on what the feature needs, and the other keeps on the feature too. "
+        "Both repeat your moves, except any that switches or hands back a kept feature, and skip one that's refused. "
+        "In both, the console chooses afresh, as your settings allow, and never gives up a kept feature. "
         "Sacrifices overlap, so they don't add up."
       }
     </small>

@@ -57,7 +57,7 @@ test "a night is previewed as it's typed, and saving chooses it" {
   expect figure(tab, "Waiting") == ["124", "804 gave up"]
   wait(1s)
   expect tab.texts(css(".run:last-child p")) == ["2,813 ordered", "1,328 failed"]
-  expect tab.has_text(css(".savings tbody tr", showing: "Review videos"), "+203")
+  expect tab.has_text(css(".savings tbody tr", showing: "Review videos"), "+235")
 }
 
 test "a best outlasts a renaming, but not a change of figures" {
