@@ -1,5 +1,9 @@
 import test_tabs { BrowserTab, css, wait }
-import ../helpers { open_console, open_twins, percent_text, saving_shown, time_shown }
+import ../figures { Figures }
+import ../helpers {
+  diwali, figure, open_console, open_twins, open_with_nights, percent_text, saving_shown, step,
+  time_shown,
+}
 import ../replay
 import ../sale { Sale }
 
@@ -10,7 +14,9 @@ fn finish(tab: BrowserTab) {
   wait(1s)
 }
 
-fn number(text: Str) -> Int { text.replace(",", "").to_int() else panic("not a number") }
+fn number(text: Str) -> Int {
+  text.replace(",", "").replace("−", "-").to_int() else panic("not a number")
+}
 
 test "a night with no moves ties with the console, and accounts for everyone" {
   set_time_limit(120s)
@@ -108,7 +114,7 @@ test "a lone sacrifice is credited with the failures that a night without it has
   finish(tab)
   avoided = failed_before - number(tab.texts(css("[data-ending=failed] dd"))[0])
   shown = tab.texts(css(".savings tbody :is(td, th)"))[5]
-  expect avoided != 0 and number(shown.replace("−", "-")) == avoided
+  expect avoided != 0 and number(shown) == avoided
 }
 
 test "a sacrifice that loses orders is shown as losing what a night that keeps it has more" {
@@ -154,6 +160,29 @@ test "a sacrifice is compared with never making it, and not with the console's t
   expect tab.texts(css("hgroup > *"))
     == ["14,101 orders completed", "That's 395 fewer than the console gets on its own."]
   expect saving_shown(tab, "Gift wrap") == ("+668", "0")
+}
+
+// Presses a batch's button a minute in and finishes. Returns the orders and the failures.
+fn finish_with_batch(tab: BrowserTab, batch: Str) -> (Int, Int) {
+  step(tab, 6)
+  tab.click("Let in {batch}")
+  tab.reload()
+  finish(tab)
+  (number(figure(tab, "Orders")[0]), number(tab.texts(css("[data-ending=failed] dd"))[0]))
+}
+
+// With Coupons on, the line moves more slowly, so the same button finds more people waiting.
+test "a replay presses the same batch's button, however many that let in the first time" {
+  set_time_limit(120s)
+  (at_door, batch) = each((450, "250"), (1200, "1,000"), (3000, "Everyone"))
+  figures = Figures { ..diwali, at_door, arrivals: [0, 900, 300] }
+  tab = open_with_nights([("Diwali", figures)])
+  for label in ["Diwali", "Coupons"] { tab.click(label) }
+  (orders, failed) = finish_with_batch(tab, batch)
+  (saved, avoided) = saving_shown(tab, "Coupons")
+  for label in ["Rehearse again", "Coupons", "Coupons"] { tab.click(label) }
+  (kept_orders, kept_failed) = finish_with_batch(tab, batch)
+  expect (number(saved), number(avoided)) == (orders - kept_orders, kept_failed - failed)
 }
 
 test "each run's chart and figures are its own, and the rivals meet an injected slowdown too" {
