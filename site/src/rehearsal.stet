@@ -51,7 +51,7 @@ pub fn consider(batch: Int) { @considered = batch }
 pub fn make(move: Move) -> Bool {
   // A batch ignores the limit, so it has to go through `let_in`, whose callers app.stet restricts.
   proved require move is not :let_in(_)
-  claim before Sale.make(_, made, _) { made is not :let_in(_) }
+  claim before Sale.make(_, made, _) { made == move }
   claim never uses Shop.enter except [Sale.make]
 
   @sale.make(move, :engineer)
@@ -59,6 +59,8 @@ pub fn make(move: Move) -> Bool {
 
 // The journal is given the number that really came in, which may be fewer than the batch.
 pub fn let_in(batch: u32) {
+  claim before Sale.make(_, made, _) { made == :let_in(batch) }
+
   _ = @sale.make(:let_in(u32(min(Int(batch), @sale.line.waiting.size))), :engineer)
   @considered = 0
 }

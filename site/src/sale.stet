@@ -293,6 +293,11 @@ pub fn Sale.make(edit self, move: Move, actor: Actor) -> Bool {
   claim result or identical(self, old self)
   claim @now == old @now
 
+  // The journal has the move as it was asked for, whatever came of it, for a replay to ask again.
+  claim if result {
+    @journal.last() is some(entry) and (entry.tick, entry.actor, entry.move) == (@now, actor, move)
+  }
+
   // No other move admits anyone.
   claim move is :let_in(_) or (identical(@line, old @line) and identical(@shop, old @shop))
 
