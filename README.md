@@ -31,6 +31,7 @@ Your best result on each night is kept in the browser, and so is the rehearsal. 
 "Orders saved" and "Failures avoided" are the difference between two nights that you could really play. They compare two replays: one keeps on what the feature needs, and the other keeps on the feature too.
 
 - Both repeat your moves, except any that switches or hands back a kept feature, and skip one that's refused.
+- A batch is repeated as the button that you pressed, so "Everyone" lets in the replay's whole line. A rehearsal that an older page saved has only the number who came in, and repeats that.
 - In both, the console chooses afresh, as your settings allow, and never gives up a kept feature.
 - So a sacrifice is compared with never making it. It can save orders on a night that still ends behind the console on its own, which may have made it at a better time.
 

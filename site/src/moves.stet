@@ -30,5 +30,7 @@ pub Move is Json
 
 pub type Actor = engineer | console | fate
 
-pub data Entry { tick: Int, actor: Actor, move: Move }
-pub Entry is Json
+// `admitted` is how many the move let in, which may be fewer than its batch. It isn't saved, since
+// making the move again finds it.
+pub data Entry { tick: Int, actor: Actor, move: Move, admitted: Int = 0 }
+pub Entry is Json { skip admitted }

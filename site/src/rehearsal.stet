@@ -57,11 +57,10 @@ pub fn make(move: Move) -> Bool {
   @sale.make(move, :engineer)
 }
 
-// The journal is given the number that really came in, which may be fewer than the batch.
 pub fn let_in(batch: u32) {
   claim before Sale.make(_, made, _) { made == :let_in(batch) }
 
-  _ = @sale.make(:let_in(u32(min(Int(batch), @sale.line.waiting.size))), :engineer)
+  _ = @sale.make(:let_in(batch), :engineer)
   @considered = 0
 }
 

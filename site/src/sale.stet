@@ -335,6 +335,7 @@ pub fn Sale.make(edit self, move: Move, actor: Actor) -> Bool {
     == if move is :set_least_rate(rate) and old @are_doors_open() { rate } else { old @least_rate }
 
   if @is_over() { return false }
+  admitted_before = @line.admitted
   match move {
     :hold_gate(is_held) => @is_held = is_held
     :set_limit(percent) => @limit = percent
@@ -357,6 +358,6 @@ pub fn Sale.make(edit self, move: Move, actor: Actor) -> Bool {
     :slow(slowdown, false) => _ = @slow_until.swap_remove(slowdown) else return false
   }
 
-  @journal.push(Entry { tick: @now, actor, move })
+  @journal.push(Entry { tick: @now, actor, move, admitted: @line.admitted - admitted_before })
   true
 }

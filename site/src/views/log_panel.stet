@@ -50,7 +50,7 @@ fn describe(entry: Entry) -> Text {
     :hold_gate(false) => "You released the gate."
     :set_limit(percent) => "You set the limit to {percent}%."
     :set_least_rate(rate) => "You set the least rate to {rate.with_commas()} a minute."
-    :let_in(count) => "You let in {Int(count).with_commas()} by hand."
+    :let_in(_) => "You let in {entry.admitted.with_commas()} by hand."
     :switch(feature, on) => "{who} switched {feature.label} {on_or_off(on)}."
     :hand_back(feature) => "You handed {feature.label} back to the console."
     :use_autopilot(true) => "You let the console switch features."

@@ -1,5 +1,5 @@
 import test_tabs { css }
-import ../helpers { open_console, step }
+import ../helpers { figure, open_console, open_with_saved, step }
 
 with test_tabs
 
@@ -27,7 +27,20 @@ test "the log counts those who were really let in" {
   tab = open_console()
   tab.click("Let in 250")
   tab.click("Let in Everyone")
-  expect tab.texts(css(".log span")) == ["You let in 6,750 by hand.", "You let in 250 by hand."]
+  expected: List<Text> = ["You let in 6,750 by hand.", "You let in 250 by hand."]
+  expect tab.texts(css(".log span")) == expected
+  tab.reload()
+  expect tab.texts(css(".log span")) == expected
+}
+
+// An older page saved the number that came in, and not the size of the batch.
+test "a batch that an older page saved opens with the same number" {
+  tab = open_with_saved(
+    `{"night":"lanterns","moves":[{"tick":0,"actor":"engineer","move":{"let_in":7000}}],"now":1}`
+  )
+  expect tab.texts(css(".log span"))
+    == ["Console switched Gift wrap off.", "You let in 7,000 by hand."]
+  expect figure(tab, "Browsing")[0] == "7,000"
 }
 
 test "every kind of move has its own line, and only a slider's steps in one tick are merged" {
