@@ -114,6 +114,12 @@ The proofs cover the three nights and every night that can be described. A step 
 - Proved: at most six nights are kept, and the page deletes one only after a yes to its question.
 - Only tested: that a valid night is accepted, that names differ, and that saving or deleting a night, or finding a bad one in storage, leaves the others alone.
 
+**What a sacrifice saved is the difference between two nights that you could play.** (`replay.stet`, `sale.stet`, `rehearsal.stet`)
+
+- Proved: a feature that a replay is told to keep is on in every step of it, whatever you or the console did. By rule 3, so is all that it needs.
+- Proved: a move that's made is recorded just as it was asked for, so a batch keeps its size however few came in.
+- Only tested: that the right features are kept, that your other moves are repeated, and that the two columns are the difference between two nights played by hand.
+
 **The debrief accounts for everyone.** (`report.stet`)
 
 - Proved: its five endings add up to the number who joined.
@@ -122,7 +128,7 @@ The proofs cover the three nights and every night that can be described. A step 
 
 - **The crowd:** who turns up, how long they'll wait, and who buys.
 - **Reloading, going back and the debrief's replays:** that each repeats the right moves, once and at their own time. A replay is proved to keep the three rules, and going back never invents a new size of batch. Nothing proves that a reload brings back just what was saved, or adds no batch of its own.
-- **The console's choice of features, and what each sacrifice saved.**
+- **The console's choice of features, and the figures for what each sacrifice saved.**
 - **All that the page reads and shows:** the fields, the gate's reasons, the log, the charts and the debrief's figures. The floor's picture is only sampled at a few points.
 
 Tests also check the three rules at every step of whole nights, with random moves, through each night's trouble and past closing time.

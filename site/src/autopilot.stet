@@ -15,6 +15,8 @@ pub data Choice { feature: Feature, on: Bool }
 fn is_minor(feature: Feature) -> Bool { feature.appeal < 15 }
 
 pub fn choose(sale: Sale) -> Choice? {
+  claim if result is some(choice) { not sale.pinned.has(choice.feature) }
+
   if forecast.peak(sale.projection()).load > sale.checkout().capacity {
     return sacrifice(sale, switchable(sale, false))
   }

@@ -4,17 +4,30 @@ import ./clock { closing_tick }
 import ./features { Feature }
 import ./moves { Entry, Move, whole_line }
 import ./nights { Night }
-import ./sale { Sale, has_full_trouble, the_end }
+import ./sale { Sale, has_full_trouble, is_kept, the_end }
 
 // Plays the night up to a tick, making each move on its way. A move may well be refused this time.
-fn play(night: Night, entries: [Entry], until: Int) -> Sale {
+// The kept features are pinned on before opening, and no move touches them after that.
+fn play(night: Night, entries: [Entry], until: Int, kept: [Feature] = []) -> Sale {
   // Whatever the moves are, and even if an older page saved them.
   claim has_full_trouble(result)
   claim identical(result.night, night)
+  claim every feature in kept { is_kept(result, feature) }
 
   var sale = Sale(night)
+  for at, feature in kept {
+    invariant sale.history.is_empty() and every other: Feature { sale.board.is_on(other) }
+    invariant every other in kept[..at] { sale.pinned.has(other) }
+    invariant sale.now == 0
+
+    _ = sale.make(:switch(feature, true), :engineer)
+  }
+
   for entry in entries {
+    invariant every feature in kept { is_kept(sale, feature) }
+
     if entry.tick > until { break }
+    if entry.move is :switch(feature, _) | :hand_back(feature) and kept.has(feature) { continue }
     sale.run_until(entry.tick)
     _ = sale.make(entry.move, entry.actor)
   }
@@ -78,14 +91,9 @@ pub fn moved_to(sale: Sale, night: Night) -> Sale {
 // opening and then left them alone. The console chooses afresh among the others.
 pub fn keeping(sale: Sale, kept: [Feature]) -> Sale {
   claim identical(result.night, sale.night)
+  claim every feature in kept { is_kept(result, feature) }
 
-  pins = kept.map(feature => by_engineer(0, :switch(feature, true)))
-  repeated = script_of(sale).moves.filter(entry => match entry.move {
-    :switch(feature, _) | :hand_back(feature) => not kept.has(feature)
-    else => true
-  })
-
-  play(sale.night, pins + repeated, the_end)
+  play(sale.night, script_of(sale).moves, the_end, kept: kept)
 }
 
 // A fair rival has to face the slowdowns that the engineer injected, for just as long.

@@ -94,6 +94,13 @@ spec fn has_trouble_until(sale: Sale, latest: Int) -> Bool {
   }
 }
 
+// The feature has been on all night, and is pinned on.
+pub spec fn is_kept(sale: Sale, feature: Feature) -> Bool {
+  sale.pinned.has(feature)
+    and sale.board.is_on(feature)
+    and every sample in sale.history { sample.board.is_on(feature) }
+}
+
 spec fn has_entered(shop: Shop, shopper: Shopper) -> Bool {
   any visit in shop.visits.all() { visit.shopper == shopper }
 }
@@ -207,6 +214,11 @@ pub fn Sale.step(edit self) {
   // The least rate stays as it was set, however few were admitted.
   claim @least_rate == old @least_rate
 
+  // The console never gives up a feature that the engineer keeps on.
+  claim every feature: Feature {
+    if is_kept(old self, feature) { is_kept(self, feature) }
+  }
+
   if @is_over() { return }
   admitted = @allowance()
   @admit(admitted)
@@ -222,6 +234,9 @@ pub fn Sale.step(edit self) {
 // Plays on to this tick, or to the end of the sale if that comes first.
 pub fn Sale.run_until(edit self, tick: Int) {
   claim never uses Shop.enter except [Sale.step]
+  claim every feature: Feature {
+    if is_kept(old self, feature) { is_kept(self, feature) }
+  }
 
   while @now < tick and not @is_over() { @step() }
 }
@@ -270,6 +285,9 @@ spec fn keeps_gate_and_crowd(before: Sale, after: Sale) -> Bool {
 fn Sale.run_autopilot(edit self) {
   claim keeps_gate_and_crowd(old self, self)
   claim if has_trouble_until(old self, @now - 1) { has_trouble_until(self, @now - 1) }
+  claim every feature: Feature {
+    if is_kept(old self, feature) { is_kept(self, feature) }
+  }
 
   if @has_autopilot and autopilot.choose(self) is some(choice) {
     _ = @make(:switch(choice.feature, choice.on), :console)
@@ -323,6 +341,15 @@ pub fn Sale.make(edit self, move: Move, actor: Actor) -> Bool {
       } else {
         depends_on(other, feature) and @board.is_on(other)
       }
+    }
+  }
+
+  // The engineer's switch pins its feature, until they hand it back.
+  claim every other: Feature {
+    @pinned.has(other) == match move {
+      :switch(feature, _) if result and feature == other and actor == :engineer => true
+      :hand_back(feature) if result and feature == other => false
+      else => old @pinned.has(other)
     }
   }
 
