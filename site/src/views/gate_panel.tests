@@ -6,6 +6,13 @@ import ../helpers {
 
 with test_tabs
 
+const at_the_limit: List<Text> = ["Shut: at the limit", "There's no room until the wave passes."]
+
+const no_steady_pace: List<Text> = [
+  "Shut: no steady pace",
+  "A few would fit. Set a least rate to admit them.",
+]
+
 fn verdict_shown(tab: BrowserTab) -> List<Text> { tab.texts(css(".verdict > *")) }
 
 test "a held gate admits nobody, and then goes on with the next ticket" {
@@ -190,8 +197,9 @@ fn lamps(tab: BrowserTab) -> (Bool, Bool) {
   (has_class(tab, ".verdict", "open"), has_class(tab, ".verdict", "alarm"))
 }
 
-// In a failover, 1,000 shoppers peak at 69.7% of capacity, and one more a tick would add 0.5%.
-test "the gate tells being over the limit from being at it, and from being held" {
+// In a failover, 1,000 shoppers peak at 69.7% of capacity, and one more a tick would add 0.5%. One
+// more alone would add 0.07%.
+test "the gate tells being over the limit from having no steady pace, being at it and being held" {
   tab = open_console()
   expect lamps(tab) == (true, false)
   tab.click("Hold the gate")
@@ -200,12 +208,17 @@ test "the gate tells being over the limit from being at it, and from being held"
   tab.click("Inject Database failover")
   tab.click("Let in 1,000")
   tab.type("Limit on projected load", "70")
-  expect verdict_shown(tab) == ["Shut: at the limit", "There's no room until the wave passes."]
+  expect verdict_shown(tab) == no_steady_pace
   expect lamps(tab) == (false, false)
   tab.type("Limit on projected load", "69")
   expect verdict_shown(tab)
     == ["Shut: over the limit", "The projection peaks at 70%, and the limit is 69%."]
   expect lamps(tab) == (false, true) and tab.texts(css("label.limit strong")) == ["69%"]
+  tab.click("Start over")
+  tab.click("Discard it")
+  enter_least(tab, "6,000")
+  step(tab, 2)
+  expect verdict_shown(tab) == at_the_limit and lamps(tab) == (false, false)
 }
 
 test "going back a minute puts the limit's slider back" {
@@ -313,7 +326,7 @@ test "starting over puts the least rate back to 0" {
 
 test "a least rate of 1 moves the line of the smallest checkout" {
   (typed, title, left) =
-    each(("0", "Shut: at the limit", "20"), ("1", "Ready to admit 6 a minute", "14"))
+    each(("0", "Shut: no steady pace", "20"), ("1", "Ready to admit 6 a minute", "14"))
   tab = open_with_nights([("Stall", stall)])
   tab.click("Stall")
   tab.type("Limit on projected load", "50")
@@ -321,6 +334,18 @@ test "a least rate of 1 moves the line of the smallest checkout" {
   expect verdict_shown(tab)[0] == title
   step(tab, 6)
   expect waiting(tab) == left
+}
+
+test "an empty shop isn't said to be at the limit, until a least rate has filled it" {
+  tab = open_with_nights([("Stall", stall)])
+  tab.click("Stall")
+  tab.type("Limit on projected load", "50")
+  step(tab, 6)
+  expect waiting(tab) == "20" and verdict_shown(tab) == no_steady_pace
+  enter_least(tab, "6,000")
+  expect verdict_shown(tab)[0] == "Admitting 102 a minute"
+  step(tab, 1)
+  expect waiting(tab) == "3" and verdict_shown(tab) == at_the_limit
 }
 
 test "a least rate admits the whole of a shorter line" {
