@@ -1,8 +1,13 @@
+import json
 import test_tabs { BrowserTab, css, wait }
 import ../figures { Figures }
 import ../helpers {
-  figure, finish, has_class, open_console, open_with_nights, saving_shown, stall, step, time_shown,
+  figure, finish, has_class, night_of, open_console, open_with_nights, open_with_saved,
+  saving_shown, stall, step, time_shown, troubled_diwali,
 }
+import ../nights { Night }
+import ../replay
+import ../sale { Sale }
 
 with test_tabs
 
@@ -346,6 +351,41 @@ test "an empty shop isn't said to be at the limit, until a least rate has filled
   expect verdict_shown(tab)[0] == "Admitting 102 a minute"
   step(tab, 1)
   expect waiting(tab) == "3" and verdict_shown(tab) == at_the_limit
+}
+
+// Looks in every half minute, for when people wait and nobody is admitted, under the limit.
+fn standstills(night: Night, limit: Limit, rate: LeastRate) -> List<Sale> {
+  var sale = Sale(night), found = List<Sale>()
+  _ = sale.make(:set_limit(limit), :engineer)
+  _ = sale.make(:set_least_rate(rate), :engineer)
+  while sale.now < 90 {
+    sale.run_until(sale.now + 3)
+    is_within_limit = sale.projection().all(load => load <= sale.limit_load())
+    if is_within_limit and sale.allowance() == 0 and sale.can_let_in() { found.push(sale) }
+  }
+
+  found
+}
+
+test "whenever the line stands still, the gate says that there's no room only if one more won't fit" {
+  set_time_limit(120s)
+  night = each(Night.lanterns, :gremlins, night_of(troubled_diwali), night_of(stall))
+  moments = [(50, 0), (85, 0), (100, 0), (50, 1), (85, 6000)].flat_map(
+    ((limit, rate)) => standstills(night, Limit(limit), LeastRate(rate))
+  )
+  expect not moments.is_empty()
+  for sale in moments {
+    var tried = copy sale
+    expect tried.make(:let_in(1), :engineer)
+    one_fits = tried.projection().all(load => load <= sale.limit_load())
+    tab = open_with_saved(json.encode(replay.script_of(sale)))
+    expect verdict_shown(tab) == if one_fits { no_steady_pace } else { at_the_limit }
+
+    // The advice works just when it's given.
+    enter_least(tab, "5")
+    expect verdict_shown(tab)[0].starts_with("Shut") == not one_fits
+    tab.close()
+  }
 }
 
 test "a least rate admits the whole of a shorter line" {
