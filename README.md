@@ -44,6 +44,7 @@ The console's own pace is cautious, and on a small checkout it can round down to
 - In a step, the console admits its own pace or a sixth of this number, rounded up, whichever is more. It admits fewer only if the line is shorter, or if no more fit under the limit. A held gate stays held, and a closed one closed.
 - Batches by hand don't count toward it, and a shortfall is never made up later.
 - The gate and the floor show the rate that results. When the setting has raised it, the gate says "That's the least that you asked for." When the limit holds it below the setting, the gate says that instead.
+- The gate says "Shut: at the limit" only when not even one more shopper fits. If one would, but the console's own pace is nobody, it says "Shut: no steady pace", and any least rate admits them.
 - Each change is logged. Entering the same number again isn't a change.
 - It's kept through a reload, going back and choosing another night, each change at its own time. Starting over puts it back to 0.
 - The replays for the savings repeat it. The debrief's two rivals don't use it.
@@ -94,6 +95,7 @@ The proofs cover the three nights and every night that can be described. A step 
 **The console admits the least rate, as far as the limit has room.** (`sale.stet`, `gate.stet`)
 
 - Proved: a step admits the console's own pace or a sixth of the least rate, rounded up, whichever is more. While the gate is open and not held, it admits fewer only if the line is shorter or no more fit under the limit.
+- Proved: the check behind "Shut: at the limit" finds no room just when one more shopper wouldn't fit. Whenever it finds room, any least rate admits someone who's waiting at an open gate. Choosing the gate's words from it is only tested.
 - Proved: the setting starts at 0, and changes only when it's set before closing.
 
 **The night's own trouble lasts its full three minutes.** (`sale.stet`, `replay.stet`)

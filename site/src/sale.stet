@@ -180,6 +180,21 @@ pub fn Sale.allowance(self) -> Size {
   gate.room_for(min(@line.waiting.size, pace), projected, footprint, limit)
 }
 
+// Whether one more shopper would fit under the limit, whatever the console's pace.
+pub fn Sale.has_room(self) -> Bool {
+  spec each_one = forecast.footprint(@prices())
+  claim result
+    == (gate.fits(0, @projection(), each_one, @limit_load())
+      and gate.fits(1, @projection(), each_one, @limit_load()))
+
+  // Any least rate moves the line just when there's room.
+  claim if @allowance() returns admitted {
+    if @least_rate > 0 and @can_let_in() and not @is_held { result == (admitted > 0) }
+  }
+
+  gate.room_for(1, @projection(), forecast.footprint(@prices()), @limit_load()) == 1
+}
+
 // Plays one tick.
 pub fn Sale.step(edit self) {
   spec before = old @line.admitted

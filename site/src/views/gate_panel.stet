@@ -144,8 +144,13 @@ fn verdict() -> Words {
     return Words { title: "Room for everyone", reason: "The whole line fits under the limit." }
   }
 
-  if rehearsal.allowance == 0 {
+  if not rehearsal.sale.has_room() {
     return Words { title: "Shut: at the limit", reason: "There's no room until the wave passes." }
+  }
+
+  if rehearsal.allowance == 0 {
+    reason = "A few would fit. Set a least rate to admit them."
+    return Words { title: "Shut: no steady pace", reason }
   }
 
   rate = (rehearsal.allowance * clock.ticks_a_minute).with_commas()
