@@ -55,6 +55,15 @@ pub fn open_console() -> BrowserTab {
   tab
 }
 
+pub fn open_touch_screen(width: Int, height: Int) -> BrowserTab {
+  tab = open_blank_tab()
+  tab.add_touch_screen()
+  tab.resize(width, height)
+  tab.visit("/")
+  tab.set_frame_rate(4)
+  tab
+}
+
 pub fn open_with_saved(text: Str) -> BrowserTab {
   tab = open_blank_tab()
   tab.store(:local, "latest-rehearsal", text)
