@@ -1,5 +1,5 @@
 import test_tabs { BoundingBox, BrowserTab, css, wait }
-import ../helpers { open_touch_screen, step, time_shown }
+import ../helpers { open_console, open_touch_screen, step, time_shown }
 
 with test_tabs
 
@@ -39,4 +39,54 @@ test "on a phone, two taps where Step is take two steps, though the first pauses
   wait(2s)
   expect time_shown(tab) == "20:01:00" and tab.is_visible("Play")
   expect tab.count(css(".headline")) == 0
+}
+
+fn open_device(has_touch: Bool) -> BrowserTab {
+  if has_touch { open_touch_screen(1280, 800) } else { open_console() }
+}
+
+fn buttons(tab: BrowserTab) -> List<BoundingBox> { tab.bounding_boxes(css("{bar} button")) }
+
+// Looks at the page before opening, playing, paused and over.
+fn in_each_state(tab: BrowserTab, look: fn(Str)) {
+  look("unopened")
+  for (key, state) in [("p", "playing"), ("p", "paused")] {
+    tab.press(key)
+    wait(600ms)
+    expect tab.is_visible("Pause") == (state == "playing")
+    look(state)
+  }
+
+  tab.fire_event("Skip to the end", "click")
+  wait(1s)
+  expect tab.is_visible("Rehearse again")
+  look("over")
+}
+
+// A row wraps at a few widths, and a wider word moves each of those by more than one of these gaps.
+const widths = List.filled_by(125, index => 320 + 8 * index)
+
+test "at any one width, each button keeps its place and size as the sale goes on" {
+  set_time_limit(240s)
+  tab = open_device(each(true, false))
+  var first_seen = Map<Int, List<BoundingBox>>()
+  in_each_state(
+    tab,
+    state => for width in widths {
+      tab.resize(width, 800)
+      boxes = buttons(tab)
+      expect (state, width, boxes) == (state, width, first_seen.get_or_insert(width, boxes))
+    },
+  )
+}
+
+// The title scrolls away, and the page's height changes with the sale.
+test "the buttons keep their places on a page that's scrolled, too" {
+  set_time_limit(120s)
+  (width, height) = each((375, 667), (844, 390), (1024, 1366))
+  tab = open_touch_screen(width, height)
+  tab.scroll_by(css(".figures"), 0.0, 300.0)
+  boxes = buttons(tab)
+  expect boxes[0].y < 0.0
+  in_each_state(tab, state => expect (state, buttons(tab)) == (state, boxes))
 }
