@@ -26,6 +26,14 @@
 .app { max-width: 100rem; margin: auto; padding: 0 1rem 2rem; font-variant-numeric: tabular-nums; }
 main { display: grid; grid-template-columns: minmax(0, 1fr); gap: 0.75rem; }
 
+/* The debrief is shorter than the controls. The clock's buttons would move if the scrollbar then
+   went, or if the title that had scrolled away above them (top_bar.css) came back. */
+:root { scrollbar-gutter: stable; }
+
+@media (width < 72rem) {
+  .app { min-height: calc(100lvh + 2.5rem); }
+}
+
 /* A band is a wide panel with a narrow one beside it, or below it if there's no room. */
 .band { display: grid; grid-template-columns: minmax(0, 1fr); gap: 0.75rem; }
 

@@ -21,9 +21,10 @@ h1 span { color: var(--muted-foreground); font-weight: 400; }
 .name { display: inline-block; max-width: 7rem; overflow: hidden; text-overflow: ellipsis; vertical-align: bottom; }
 .clock progress { width: 100%; height: 4px; }
 
-.transport { display: flex; align-items: center; justify-content: end; gap: 0.25rem; }
-.transport .segmented { margin-inline-end: 0.5rem; }
-.play { width: 5.8rem; }
+/* No button's size depends on its words, so that none moves when Play turns into Pause. */
+.transport { display: flex; align-items: center; justify-content: end; gap: 0.25rem 0.75rem; }
+.buttons { display: flex; align-items: center; gap: 0.25rem; }
+.play { flex: none; width: 5.8rem; padding-inline: 0; }
 
 @media (width < 72rem) {
   header { grid-template-columns: 1fr auto; top: -2.5rem; }
@@ -34,7 +35,7 @@ h1 span { color: var(--muted-foreground); font-weight: 400; }
   header { grid-template-columns: minmax(0, 1fr); }
   .clock > div { flex: 1; width: 0; }
   .clock p { overflow: hidden; text-overflow: ellipsis; }
-  .transport { justify-content: space-between; gap: 0; flex-wrap: wrap; }
-  .transport .segmented { margin: 0; }
-  .play { width: auto; }
+  .transport { flex-wrap: wrap; column-gap: 0; }
+  .transport .segmented, .segmented button { flex: auto; }
+  .buttons { flex: 3 auto; justify-content: space-around; gap: 0; }
 }

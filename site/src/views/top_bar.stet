@@ -45,37 +45,39 @@ view Transport() {
         </button>
       }
     </div>
-    <Tool
-      label="Start over"
-      icon={icons.rotate_ccw}
-      disabled={not rehearsal.has_started}
-      on.press={ask_to_start_over()}
-    />
-    <Tool
-      label="Go back a minute"
-      icon={icons.rewind}
-      disabled={rehearsal.sale.now == 0}
-      on.press={rehearsal.rewind()}
-    />
-    <button class="play" disabled={rehearsal.is_over} on.click={rehearsal.play_or_pause()}>
-      if rehearsal.is_running {
-        <Icon name={icons.pause}/>"Pause"
-      } else {
-        <Icon name={icons.play}/>"Play"
-      }
-    </button>
-    <Tool
-      label="Step ten seconds"
-      icon={icons.step_forward}
-      disabled={rehearsal.is_over}
-      on.press={rehearsal.step_once()}
-    />
-    <Tool
-      label="Skip to the end"
-      icon={icons.fast_forward}
-      disabled={rehearsal.is_over}
-      on.press={rehearsal.skip_to_end()}
-    />
+    <div class="buttons">
+      <Tool
+        label="Start over"
+        icon={icons.rotate_ccw}
+        disabled={not rehearsal.has_started}
+        on.press={ask_to_start_over()}
+      />
+      <Tool
+        label="Go back a minute"
+        icon={icons.rewind}
+        disabled={rehearsal.sale.now == 0}
+        on.press={rehearsal.rewind()}
+      />
+      <button class="play" disabled={rehearsal.is_over} on.click={rehearsal.play_or_pause()}>
+        if rehearsal.is_running {
+          <Icon name={icons.pause}/>"Pause"
+        } else {
+          <Icon name={icons.play}/>"Play"
+        }
+      </button>
+      <Tool
+        label="Step ten seconds"
+        icon={icons.step_forward}
+        disabled={rehearsal.is_over}
+        on.press={rehearsal.step_once()}
+      />
+      <Tool
+        label="Skip to the end"
+        icon={icons.fast_forward}
+        disabled={rehearsal.is_over}
+        on.press={rehearsal.skip_to_end()}
+      />
+    </div>
   </div>
 }
 

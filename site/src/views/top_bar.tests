@@ -50,6 +50,7 @@ fn buttons(tab: BrowserTab) -> List<BoundingBox> { tab.bounding_boxes(css("{bar}
 // Looks at the page before opening, playing, paused and over.
 fn in_each_state(tab: BrowserTab, look: fn(Str)) {
   look("unopened")
+  tab.fire_event("60×", "click")
   for (key, state) in [("p", "playing"), ("p", "paused")] {
     tab.press(key)
     wait(600ms)
@@ -63,8 +64,8 @@ fn in_each_state(tab: BrowserTab, look: fn(Str)) {
   look("over")
 }
 
-// A row wraps at a few widths, and a wider word moves each of those by more than one of these gaps.
-const widths = List.filled_by(125, index => 320 + 8 * index)
+// These have the narrowest width of each layout, which is 320, 832 or 1,152, and some real screens.
+const widths = List.filled_by(32, index => 320 + 32 * index) + [375, 412, 844, 1180]
 
 test "at any one width, each button keeps its place and size as the sale goes on" {
   set_time_limit(240s)
@@ -83,7 +84,7 @@ test "at any one width, each button keeps its place and size as the sale goes on
 // The title scrolls away, and the page's height changes with the sale.
 test "the buttons keep their places on a page that's scrolled, too" {
   set_time_limit(120s)
-  (width, height) = each((375, 667), (844, 390), (1024, 1366))
+  (width, height) = each((375, 667), (844, 390), (1024, 1366), (1100, 1600))
   tab = open_touch_screen(width, height)
   tab.scroll_by(css(".figures"), 0.0, 300.0)
   boxes = buttons(tab)
