@@ -91,3 +91,19 @@ test "the buttons keep their places on a page that's scrolled, too" {
   expect boxes[0].y < 0.0
   in_each_state(tab, state => expect (state, buttons(tab)) == (state, boxes))
 }
+
+fn expect_bar_fits(tab: BrowserTab, width: Int, state: Str) {
+  outside = buttons(tab).filter(box => box.x < 0.0 or box.x + box.width > F64(width))
+  expect (state, width, outside) == (state, width, [])
+  expect (state, width, tab.overflows_horizontally(css("html"))) == (state, width, false)
+}
+
+test "every button is on the screen of a small phone, a phone held sideways and a tablet" {
+  set_time_limit(120s)
+  (width, height) = each((320, 640), (844, 390), (1180, 820))
+  tab = open_touch_screen(width, height)
+  in_each_state(tab, state => {
+    expect_bar_fits(tab, width, state)
+    expect buttons(tab).all(box => 0.0 <= box.y <= F64(height) - box.height)
+  })
+}
