@@ -1,5 +1,5 @@
 import test_tabs { BoundingBox, BrowserTab, css, wait }
-import ../helpers { open_console, open_touch_screen, step, time_shown }
+import ../helpers { diwali, open_console, open_touch_screen, step, store_nights, time_shown }
 
 with test_tabs
 
@@ -67,14 +67,18 @@ fn in_each_state(tab: BrowserTab, look: fn(Str)) {
 // These have the narrowest width of each layout, which is 320, 832 or 1,152, and some real screens.
 const widths = List.filled_by(32, index => 320 + 32 * index) + [375, 412, 844, 1180]
 
-test "at any one width, each button keeps its place and size as the sale goes on" {
+test "at any one width, the bar fits, and each button keeps its place and size as the sale goes on" {
   set_time_limit(240s)
   tab = open_device(each(true, false))
+  name = "W".repeat(30)
+  store_nights(tab, [(name, diwali)])
+  tab.click(name)
   var first_seen = Map<Int, List<BoundingBox>>()
   in_each_state(
     tab,
     state => for width in widths {
       tab.resize(width, 800)
+      expect_bar_fits(tab, width, state)
       boxes = buttons(tab)
       expect (state, width, boxes) == (state, width, first_seen.get_or_insert(width, boxes))
     },
@@ -95,7 +99,8 @@ test "the buttons keep their places on a page that's scrolled, too" {
 fn expect_bar_fits(tab: BrowserTab, width: Int, state: Str) {
   outside = buttons(tab).filter(box => box.x < 0.0 or box.x + box.width > F64(width))
   expect (state, width, outside) == (state, width, [])
-  expect (state, width, tab.overflows_horizontally(css("html"))) == (state, width, false)
+  overflows = tab.overflows_horizontally(css("html, {bar}, {bar} > *"))
+  expect (state, width, overflows) == (state, width, false)
 }
 
 test "every button is on the screen of a small phone, a phone held sideways and a tablet" {
