@@ -28,7 +28,7 @@ main { display: grid; grid-template-columns: minmax(0, 1fr); gap: 0.75rem; }
 
 /* The debrief is shorter than the controls. The clock's buttons would move if the scrollbar then
    went, or if the title that had scrolled away above them (top_bar.css) came back. */
-:root { scrollbar-gutter: stable; }
+:root { overflow-y: scroll; }
 
 @media (width < 72rem) {
   .app { min-height: calc(100lvh + 2.5rem); }
