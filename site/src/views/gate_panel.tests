@@ -1,9 +1,9 @@
 import json
-import test_tabs { BrowserTab, css, wait }
+import test_tabs { BoundingBox, BrowserTab, css, wait }
 import ../figures { Figures }
 import ../helpers {
-  figure, finish, has_class, night_of, open_console, open_with_nights, open_with_saved,
-  saving_shown, stall, step, time_shown, troubled_diwali,
+  figure, finish, has_class, night_of, open_console, open_touch_screen, open_with_nights,
+  open_with_saved, saving_shown, stall, step, time_shown, troubled_diwali,
 }
 import ../nights { Night }
 import ../replay
@@ -477,4 +477,52 @@ test "the least rate fits a phone, and its refusal doesn't move the buttons belo
   enter_least(tab, "6,001")
   expect refusals(tab).size == 1 and tab.bounding_box(css(".panel.gate")).height == height
   for part in ["html", ".panel.gate"] { expect not tab.overflows_horizontally(css(part)) }
+}
+
+const limit_field = "Limit on projected load"
+
+// A phone that's scrolled to show the slider. The handle is 70% of the way along.
+fn open_at_slider() -> (BrowserTab, BoundingBox) {
+  tab = open_touch_screen(390, 844)
+  tab.scroll_by(css(".figures"), 0.0, tab.bounding_box(limit_field).y - 500.0)
+  (tab, tab.bounding_box(limit_field))
+}
+
+fn limit_shown(tab: BrowserTab) -> (Text, Text) {
+  (tab.texts(css("label.limit strong"))[0], tab.value(limit_field))
+}
+
+test "a swipe up from the limit's slider only scrolls, and dragging its handle sets it" {
+  (tab, slider) = open_at_slider()
+  tab.finger_down(limit_field, 50.0, 10.0)
+  tab.finger_move(limit_field, 50.0, -150.0)
+  tab.finger_up()
+  expect tab.bounding_box(limit_field).y < slider.y - 100.0
+  expect limit_shown(tab) == ("85%", "85") and log_lines(tab).is_empty()
+  tab.reload()
+  expect limit_shown(tab) == ("85%", "85") and log_lines(tab).is_empty()
+
+  tab.finger_down(limit_field, slider.width * 0.7, 10.0)
+  tab.finger_move(limit_field, 0.0, 10.0)
+  expect limit_shown(tab) == ("50%", "50")
+  tab.finger_up()
+  expect limit_shown(tab) == ("50%", "50") and log_lines(tab) == ["You set the limit to 50%."]
+}
+
+test "a tap, a small nudge, the mouse and the keys set the limit" {
+  (tab, slider) = open_at_slider()
+  tab.tap(limit_field)
+  expect limit_shown(tab) == ("75%", "75")
+  tab.finger_down(limit_field, slider.width / 2.0, 10.0)
+  tab.finger_move(limit_field, slider.width / 2.0 + 19.0, 10.0)
+  tab.finger_up()
+  expect limit_shown(tab) == ("78%", "78")
+  tab.point_at(limit_field, 2.0, 10.0)
+  tab.pointer_down()
+  expect limit_shown(tab) == ("50%", "50")
+  tab.point_at(limit_field, slider.width + 10.0, 60.0)
+  expect limit_shown(tab) == ("100%", "100")
+  tab.pointer_up()
+  tab.press_in(limit_field, "left")
+  expect limit_shown(tab) == ("99%", "99") and log_lines(tab) == ["You set the limit to 99%."]
 }
