@@ -1,6 +1,6 @@
-import test_tabs { css, open_tab, wait }
+import test_tabs { BoundingBox, BrowserTab, css, open_tab, wait }
 import ./commands
-import ./helpers { figure, open_console, play, step, time_shown }
+import ./helpers { figure, open_console, open_touch_screen, play, step, time_shown }
 import ./sale { Sale }
 
 with test_tabs
@@ -194,4 +194,38 @@ test "no tooltip goes on saying what's no longer so" {
   fresh = tab.texts(css("[role=tooltip]"))
   expect time_shown(tab) == "20:08:10" and fresh.size == 1
   expect after_resting.all(words => words == fresh[0])
+}
+
+// Scrolls one of the page's controls to the middle of the screen, and returns where it is.
+fn centered(tab: BrowserTab, controls: Str, index: Int) -> BoundingBox {
+  tab.scroll_by(css(".clock"), 0.0, tab.bounding_boxes(css(controls))[index].y - 500.0)
+  tab.bounding_boxes(css(controls))[index]
+}
+
+test "a swipe that scrolls the page makes no move, whichever control it starts on" {
+  set_time_limit(240s)
+
+  // Each is the points that the finger passes, from where it landed.
+  path: List<(F64, F64)> = each(
+    [(0.0, -120.0)],
+    [(60.0, 120.0)],
+    [(-6.0, 0.0), (-6.0, -120.0)],
+    [(0.0, -60.0), (-90.0, -120.0)],
+  )
+  tab = open_touch_screen(390, 844)
+  tab.click("Coupons")
+  step(tab, 1)
+  saved = tab.stored(:session, "tab-rehearsal")
+  expect saved?.contains("coupons") == true
+  controls = "main :is(button, input)"
+  for index in 0..tab.bounding_boxes(css(controls)).size {
+    control = centered(tab, controls, index)
+    page = tab.bounding_box(css("main"))
+    (x, y) = (control.x + control.width * 0.4 - page.x, control.y + control.height / 2.0 - page.y)
+    tab.finger_down(css("main"), x, y)
+    for (right, down) in path { tab.finger_move(css("main"), x + right, y + down) }
+    tab.finger_up()
+    expect (index, tab.bounding_box(css("main")).y != page.y) == (index, true)
+    expect (index, tab.stored(:session, "tab-rehearsal")) == (index, saved)
+  }
 }
