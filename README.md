@@ -17,7 +17,7 @@ It's a web page with no server, written in Stet. Stet's pages are experimental, 
 Pick one of three nights, or describe your own, and open the doors. The half hour takes a minute and a half at the usual speed.
 
 - **Run the clock.** Pause, step, skip to the end, or go back a minute and try something else. At any one width, each button keeps its place and size all night, and the top bar fits any screen from 320 pixels up.
-- **Work the gate.** Hold it, set a least rate, move the limit, or let a batch in by hand. Pointing at a batch shows the wave that it would make.
+- **Work the gate.** Hold it, set a least rate, move the limit, or let a batch in by hand. Pointing at a batch shows the wave that it would make. On a touch screen, drag the limit sideways or tap it. A swipe that scrolls the page changes nothing.
 - **Read the wave.** Point at a bar for its time and load, or tab to the chart and use the arrow keys.
 - **Inject slowdowns.** Each night brings some of its own too.
 - **Switch features off.** Each saves some load and puts some buyers off. The console does this too, unless you tell it not to, and leaves alone any that you've switched. A switch that's refused says why, and offers to switch the whole chain. That goes after ten seconds, or as soon as the sale ends, starts over, goes back a minute or changes night.

@@ -208,9 +208,9 @@ test "a swipe that scrolls the page makes no move, whichever control it starts o
   // Each is the points that the finger passes, from where it landed.
   path: List<(F64, F64)> = each(
     [(0.0, -120.0)],
-    [(60.0, 120.0)],
+    [(-30.0, 120.0)],
     [(-6.0, 0.0), (-6.0, -120.0)],
-    [(0.0, -60.0), (-90.0, -120.0)],
+    [(0.0, -60.0), (-35.0, -90.0)],
   )
   tab = open_touch_screen(390, 844)
   tab.click("Coupons")

@@ -17,7 +17,7 @@
 
 .limit { gap: 0.1rem; }
 .limit span { display: flex; justify-content: space-between; }
-.limit input { width: 100%; height: 1.4rem; min-height: 0; }
+.limit input { width: 100%; height: 1.4rem; min-height: 0; touch-action: pan-y pinch-zoom; }
 small { color: var(--muted-foreground); font-size: 0.76rem; }
 
 .by-hand { display: flex; flex-wrap: wrap; align-items: center; gap: 0.2rem 0.35rem; }
