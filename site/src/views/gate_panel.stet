@@ -1,4 +1,5 @@
 // What the gate is doing and why, and the engineer's say in it.
+import browser
 import icons { Icon }
 import ../clock
 import ../draft { whole_number, whole_number_from }
@@ -49,10 +50,17 @@ const drag_pixels = 20.0
 view LimitSlider(is_closed: Bool) {
   var landed_at = (0.0, 0.0)
   var may_scroll = false
+  var is_stopping_scroll = false
   var held_back: Limit? = none
 
   fn ask_for(limit: Limit) {
     if @may_scroll { @held_back = limit } else { _ = rehearsal.make(:set_limit(limit)) }
+  }
+
+  // A finger that stops a coasting page isn't a tap. The browser doesn't let that one be canceled.
+  fn start_touch(handle: EventHandle) {
+    @may_scroll = true
+    @is_stopping_scroll = browser.event_of(handle)?.cancelable == false
   }
 
   fn has_gone_sideways(finger: PointerEvent) -> Bool {
@@ -80,8 +88,8 @@ view LimitSlider(is_closed: Bool) {
     on.input={if Limit.of(value) is some(limit) { ask_for(limit) }}
     on.pointerdown={@landed_at = (event.client_x, event.client_y)}
     on.pointermove={if has_gone_sideways(event) { accept_touch() }}
-    on.pointerup={accept_touch()}
-    on.touchstart={@may_scroll = true}
+    on.pointerup={if not @is_stopping_scroll { accept_touch() }}
+    on.touchstart={start_touch(event.handle)}
     on.touchend={forget_touch()}
     on.touchcancel={forget_touch()}
   />
