@@ -8,10 +8,6 @@ It's a web page with no server, written in Stet. Stet's pages are experimental, 
     stet test           # a few of the page tests need Chromium
     stet prove
 
-## A question for the owner
-
-**Should "Admit at least" give way to the limit?** It does. Read by itself, the ticket would admit that many whatever the projection says, but the brief says that nobody is admitted automatically while the projection exceeds its limit. So the console admits as many of them as fit under the limit, and nobody while the projection is over it. The line can therefore still slow down or stop, and the gate then says why. A high setting even stops it more often, since it takes all the room at once: on Lantern Night, nobody is admitted in 10 of the 180 steps with the setting at 0, in 27 at 1,200, and in 112 at 6,000. Only a batch by hand ignores the limit.
-
 ## How to use it
 
 Pick one of three nights, or describe your own, and open the doors. The half hour takes a minute and a half at the usual speed.
@@ -132,6 +128,7 @@ The proofs cover the three nights and every night that can be described. A step 
 - **Reloading, going back and the debrief's replays:** that each repeats the right moves, once and at their own time. A replay is proved to keep the three rules, and going back never invents a new size of batch. Nothing proves that a reload brings back just what was saved, or adds no batch of its own.
 - **The console's choice of features, and the figures for what each sacrifice saved.**
 - **All that the page reads and shows:** the fields, the gate's reasons, the log, the charts and the debrief's figures. The floor's picture is only sampled at a few points.
+- **Layout and touch:** that the top bar fits and keeps still, which is measured at 36 widths, and that a swipe makes no move. Touch is Chromium's emulation. That a finger which stops a coasting page doesn't set the limit was only checked by hand.
 
 Tests also check the three rules at every step of whole nights, with random moves, through each night's trouble and past closing time.
 
@@ -148,6 +145,9 @@ A higher limit, a least rate or a night of your own can take it past capacity wi
 3. **The console may bring a feature back up to 7 points over the limit,** since it then admits nobody until that has passed.
 4. **A batch by hand ignores the limit, and doesn't ask first.**
 5. **The projection doesn't use a slowdown's end,** since on the real night nobody knows it. So the gate can stay shut for a wave that will arrive after the slowdown has ended.
+6. **"Admit at least" gives way to the limit, even where a high setting loses orders.** The console admits as many of them as fit under the limit, and nobody while the projection is over it. So the line can still slow down or stop, and the gate then says why. A high setting even stops it more often, since it takes all the room at once: on Lantern Night, nobody is admitted in 10 of the 180 steps with the setting at 0, in 27 at 1,200, and in 112 at 6,000.
+7. **When two tabs edit one night, the last Save wins whole.** That puts back even the fields that it didn't change, and clears the best if the figures then differ.
+8. **A blank cell in pasted arrivals is skipped,** so the later minutes move up. Type 0 for a minute with nobody.
 
 ## Where the brief was silent
 

@@ -206,6 +206,24 @@ test "saving a night that another tab has just deleted brings it back" {
   expect listed(tab) == ["Diwali"] and tab.is_checked("Diwali")
 }
 
+test "when two tabs edit one night, the last Save wins whole" {
+  first = open_diwali()
+  second = open_console()
+  first.click("Edit Diwali")
+  change(second, "Diwali", "Payments a second", "8")
+  first.type("Name", "Holi")
+  first.click("Save")
+  second.click("Edit Holi")
+  expect second.value("Payments a second") == "4"
+}
+
+test "a blank cell in pasted arrivals is skipped" {
+  tab = open_diwali()
+  change(tab, "Diwali", "Arrivals each minute", "100\t\t300")
+  tab.click("Edit Diwali")
+  expect tab.value("Arrivals each minute") == "100 300"
+}
+
 test "a night that the browser can't keep can still be rehearsed, and the page says so" {
   tab = open_console()
   tab.set_storage_full(true)
