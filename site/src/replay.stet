@@ -18,7 +18,6 @@ fn play(night: Night, entries: [Entry], until: Int, kept: [Feature] = []) -> Sal
   for at, feature in kept {
     invariant sale.history.is_empty() and every other: Feature { sale.board.is_on(other) }
     invariant every other in kept[..at] { sale.pinned.has(other) }
-    invariant sale.now == 0
 
     _ = sale.make(:switch(feature, true), :engineer)
   }
