@@ -222,3 +222,50 @@ test "each run's chart and figures are its own, and the rivals meet an injected 
 
   expect tab.texts(css(".run h3")) == ["Your night", "The console on its own", "No waiting room"]
 }
+
+test "README.md's example runs as it's shown" {
+  set_time_limit(120s)
+  tab = open_console()
+  tab.click("The Shout-out")
+  tab.type("Limit on projected load", "90")
+  tab.click("Review videos")
+  finish(tab)
+  expect tab.texts(css("hgroup > *"))
+    == ["18,372 orders completed", "That's 1,060 more than the console gets on its own."]
+  expect tab.texts(css(".run strong")) == ["18,372", "17,312", "10,702"]
+  expect tab.texts(css(".run:last-child p")) == ["10,702 ordered", "11,992 failed"]
+  expect saving_shown(tab, "Review videos") == ("+684", "0")
+  expect saving_shown(tab, "Gift wrap") == ("+789", "0")
+  tab.click("Rehearse again")
+  expect tab.texts(css("label:has(.best) :is(strong, .best)")) == ["The Shout-out", "Best 18,372"]
+}
+
+test "each feature of a chain that's switched off together has its own saving" {
+  set_time_limit(120s)
+  tab = open_console()
+  tab.click("Live stock")
+  tab.click("Switch the whole chain off")
+  chain: List<Text> = ["Bundles", "Suggestions", "Gift wrap", "Delivery dates", "Live stock"]
+  expect tab.texts(css(".log span")).reversed() == chain.map(name => "You switched {name} off.")
+  finish(tab)
+  expect tab.is_visible("17,327 orders completed")
+  expect saving_shown(tab, "Live stock") == ("−802", "0")
+  expect saving_shown(tab, "Suggestions") == ("−419", "−87")
+  expect saving_shown(tab, "Delivery dates") == ("+139", "+154")
+  expect saving_shown(tab, "Review videos") == ("−150", "−150")
+}
+
+test "going back to just after a batch keeps it, in the log and in the savings" {
+  set_time_limit(120s)
+  tab = open_console()
+  for label in ["The Shout-out", "Coupons"] { tab.click(label) }
+  step(tab, 6)
+  tab.click("Let in Everyone")
+  step(tab, 6)
+  tab.click("Go back a minute")
+  expect time_shown(tab) == "20:01:00"
+  expect tab.texts(css(".log span")) == ["You let in 2,020 by hand.", "You switched Coupons off."]
+  finish(tab)
+  expect tab.is_visible("16,898 orders completed")
+  expect saving_shown(tab, "Coupons") == ("−358", "0")
+}

@@ -2,7 +2,7 @@ import json
 import test_tabs { BoundingBox, BrowserTab, css, wait }
 import ../figures { Figures }
 import ../helpers {
-  figure, finish, has_class, night_of, open_console, open_touch_screen, open_with_nights,
+  diwali, figure, finish, has_class, night_of, open_console, open_touch_screen, open_with_nights,
   open_with_saved, saving_shown, stall, step, time_shown, troubled_diwali,
 }
 import ../nights { Night }
@@ -525,4 +525,46 @@ test "a tap, a small nudge, the mouse and the keys set the limit" {
   tab.pointer_up()
   tab.press_in(limit_field, "left")
   expect limit_shown(tab) == ("99%", "99") and log_lines(tab) == ["You set the limit to 99%."]
+}
+
+test "being over the limit outranks an empty line, and still lights the alarm of a held gate" {
+  tab = open_console()
+  tab.click("Let in Everyone")
+  expect waiting(tab) == "0"
+  expect verdict_shown(tab)
+    == ["Shut: over the limit", "The projection peaks at 306%, and the limit is 85%."]
+  tab.click("Hold the gate")
+  expect verdict_shown(tab) == ["Held by you", "The console admits nobody until you release it."]
+  expect lamps(tab) == (false, true)
+}
+
+test "an empty line has room for everyone, and the gate is lit as open once someone comes" {
+  trickle = Figures { ..diwali, at_door: 0, arrivals: [60], troubles: [] }
+  tab = open_with_nights([("Trickle", trickle)])
+  tab.click("Trickle")
+  for (is_open, rate) in [(false, "0/min"), (true, "60/min")] {
+    expect verdict_shown(tab) == ["Room for everyone", "The whole line fits under the limit."]
+    expect lamps(tab) == (is_open, false) and figure(tab, "Admitting")[0] == rate
+    step(tab, 1)
+  }
+}
+
+test "the keys take the limit to each end and no further, and a run of them is logged once" {
+  tab = open_console()
+  tab.press_in(limit_field, "home")
+  expect limit_shown(tab) == ("50%", "50")
+  for label in ["Hold the gate", "Release the gate"] { tab.click(label) }
+  for key in ["end", "right", "left"] { tab.press_in(limit_field, key) }
+  expect limit_shown(tab) == ("99%", "99")
+  expect verdict_shown(tab)[0] == "Ready to admit 1,026 a minute"
+  expected: List<Text> = [
+    "You set the limit to 50%.",
+    "You held the gate.",
+    "You released the gate.",
+    "You set the limit to 99%.",
+  ]
+
+  expect log_lines(tab).reversed() == expected
+  tab.reload()
+  expect log_lines(tab).reversed() == expected
 }

@@ -231,3 +231,16 @@ test "a night that the browser can't keep can still be rehearsed, and the page s
   tab.click("Save")
   expect tab.is_checked("Diwali") and tab.count(css("[role=alert]")) == 1
 }
+
+test "each field's hint gives its limits" {
+  tab = open_console()
+  tab.click("New night")
+  expect tab.texts(css("[data-field] small")) == [
+    "Up to 30 characters, and unlike any other night's.",
+    "Shoppers already waiting at 20:00, from 0 to 100,000.",
+    "1 to 30 numbers from 0 to 20,000, with spaces between them, or pasted from a spreadsheet. The last repeats until closing.",
+    "Checkout's capacity, from 1 to 100, with every feature on, no slowdown and nobody browsing. The three nights have 15.625.",
+    "The percentage of shoppers who buy with every feature on, from 5 to 95. The three nights have 63.3%.",
+    "Up to six slowdowns, which last three minutes each and can't be ended. Two of one kind must be at least three minutes apart.",
+  ]
+}
