@@ -3,6 +3,7 @@ import ./bookmark
 import ./clock { tick_seconds, ticks_a_minute }
 import ./moves { Move }
 import ./nights { Night }
+import ./outlook { Outlook }
 import ./own_nights
 import ./replay
 import ./sale { Sale, the_end }
@@ -30,8 +31,7 @@ var considered = 0
 pub live has_started = @is_running or @sale.now > 0 or @sale.line.admitted > 0
 pub live is_over = @sale.is_over()
 pub live checkout = @sale.checkout()
-pub live projection = @sale.projection()
-pub live allowance = @sale.allowance()
+pub live outlook = Outlook(@sale)
 
 // This differs from the sale's night once that has been edited or deleted, in any tab.
 live night_as_it_stands = own_nights.kept.current(@sale.night)

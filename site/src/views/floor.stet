@@ -32,7 +32,7 @@ view Figures() {
     <Figure name="Waiting" value={@line.waiting.size.with_commas()} note={line_note()}/>
     <Figure
       name="Admitting"
-      value="{(rehearsal.allowance * clock.ticks_a_minute).with_commas()}/min"
+      value="{rehearsal.outlook.rate_a_minute().with_commas()}/min"
       note={ticket_note()}
     />
     <Figure

@@ -47,7 +47,7 @@ fn paint(canvas: HTMLCanvasElement) {
   paint_crowd(pen, frame, picture.stuck, [rose], 1.7)
   paint_crowd(pen, frame, picture.fallen, [rose], 1.0)
   for lantern in picture.lanterns { paint_lantern(pen, frame, lantern) }
-  paint_gate(pen, frame, rehearsal.allowance > 0)
+  paint_gate(pen, frame, rehearsal.outlook.allowance > 0)
   paint_checkout(pen, frame, rehearsal.sale.latest_load())
 }
 

@@ -1,11 +1,11 @@
 // What the gate is doing and why, and the engineer's say in it.
 import browser
 import icons { Icon }
-import ../clock
 import ../draft { whole_number, whole_number_from }
-import ../forecast
 import ../moves { LeastRate, Limit, max_least_rate, whole_line }
+import ../outlook { Outlook }
 import ../rehearsal
+import ../sale { Sale }
 
 table Batch | label: Str | count: u32 {
   small     | "250"      | 250
@@ -25,7 +25,7 @@ pub view GatePanel() {
         if @is_held { "Release the gate" } else { "Hold the gate" }
       </button>
     </header>
-    <Verdict/>
+    <GateVerdict/>
     // What was typed for one sale isn't carried into another, or past closing.
     <LeastRateField key={(rehearsal.sale_number, @is_closed)} is_closed={@is_closed}/>
     <label class="limit">
@@ -157,61 +157,34 @@ pub view LetInButton(count: u32, children: view(), ...button) {
   <button ... on.click={rehearsal.let_in(count)}>children()</button>
 }
 
-data Words { title: Text, reason: Text }
+view GateVerdict() {
+  live outlook = rehearsal.outlook
 
-view Verdict() {
-  live words = verdict()
-
-  <div class="verdict" class.open={rehearsal.allowance > 0} class.alarm={is_over_limit()}>
-    <strong>{@words.title}</strong>
-    <p>{@words.reason}</p>
+  <div class="verdict" class.open={@outlook.allowance > 0} class.alarm={@outlook.is_over_limit}>
+    (title, reason) = describe(@outlook, rehearsal.sale, rehearsal.has_started)
+    <strong>{title}</strong>
+    <p>{reason}</p>
   </div>
 }
 
-fn is_over_limit() -> Bool {
-  forecast.peak(rehearsal.projection).load > rehearsal.sale.limit_load()
-}
-
-fn verdict() -> Words {
-  if not rehearsal.sale.are_doors_open() {
-    return Words { title: "Closed for the night", reason: "Nobody is let in after half an hour." }
-  }
-
-  if rehearsal.sale.is_held {
-    return Words { title: "Held by you", reason: "The console admits nobody until you release it." }
-  }
-
-  if is_over_limit() {
-    peak = rehearsal.checkout.percent(forecast.peak(rehearsal.projection).load)
-    reason = "The projection peaks at {peak}%, and the limit is {rehearsal.sale.limit}%."
-    return Words { title: "Shut: over the limit", reason }
-  }
-
-  if rehearsal.allowance == rehearsal.sale.line.waiting.size {
-    return Words { title: "Room for everyone", reason: "The whole line fits under the limit." }
-  }
-
-  if not rehearsal.sale.has_room() {
-    return Words { title: "Shut: at the limit", reason: "There's no room until the wave passes." }
-  }
-
-  if rehearsal.allowance == 0 {
-    reason = "A few would fit. Set a least rate to admit them."
-    return Words { title: "Shut: no steady pace", reason }
-  }
-
-  rate = (rehearsal.allowance * clock.ticks_a_minute).with_commas()
-  verb = if rehearsal.has_started { "Admitting" } else { "Ready to admit" }
-  Words { title: "{verb} {rate} a minute", reason: reason_for_rate() }
-}
-
-fn reason_for_rate() -> Text {
-  least = rehearsal.sale.least_a_tick()
-  if rehearsal.allowance < least {
-    "The limit has no room for the {rehearsal.sale.least_rate.with_commas()} that you asked for."
-  } else if rehearsal.allowance == least and least > rehearsal.sale.own_pace() {
-    "That's the least that you asked for."
-  } else {
-    "That's a pace checkout can keep up with."
+fn describe(outlook: Outlook, sale: Sale, has_started: Bool) -> (Text, Text) {
+  verb = if has_started { "Admitting" } else { "Ready to admit" }
+  admitting = "{verb} {outlook.rate_a_minute().with_commas()} a minute"
+  match outlook.verdict {
+    :closed => ("Closed for the night", "Nobody is let in after half an hour.")
+    :held => ("Held by you", "The console admits nobody until you release it.")
+    :over_limit => {
+      peak = sale.checkout().percent(outlook.peak.load)
+      ("Shut: over the limit", "The projection peaks at {peak}%, and the limit is {sale.limit}%.")
+    }
+    :room_for_everyone => ("Room for everyone", "The whole line fits under the limit.")
+    :at_limit => ("Shut: at the limit", "There's no room until the wave passes.")
+    :no_steady_pace => ("Shut: no steady pace", "A few would fit. Set a least rate to admit them.")
+    :below_least_rate => {
+      asked_for = sale.least_rate.with_commas()
+      (admitting, "The limit has no room for the {asked_for} that you asked for.")
+    }
+    :at_least_rate => (admitting, "That's the least that you asked for.")
+    :own_pace => (admitting, "That's a pace checkout can keep up with.")
   }
 }

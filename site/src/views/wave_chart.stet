@@ -11,7 +11,7 @@ pub view WaveChart() {
   live capacity = rehearsal.checkout.capacity
   live bars = wave.bars(rehearsal.sale, rehearsal.supposing)
   live ceiling = wave.ceiling(@bars.map(bar => max(bar.load, bar.supposed)).max() else 0, @capacity)
-  live peak = forecast.peak(rehearsal.projection)
+  live peak = rehearsal.outlook.peak
 
   // Going back can take away the earliest bars.
   live nearest = @bars[max((@pointed else wave.past_ticks) - @bars[0].slot, 0)]
@@ -64,9 +64,7 @@ pub view WaveChart() {
         <span>"Limit {rehearsal.sale.limit}%"</span>
       </div>
       <div class="captions">
-        <p class="peak" class.danger={@peak.load > rehearsal.sale.limit_load()}>
-          {peak_words(@peak)}
-        </p>
+        <p class="peak" class.danger={rehearsal.outlook.is_over_limit}>{peak_words(@peak)}</p>
         if rehearsal.supposing > 0 { <p class="supposed">{supposed_words(@bars)}</p> }
       </div>
       if not rehearsal.has_started {
