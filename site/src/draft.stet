@@ -6,7 +6,9 @@ import ./figures {
   max_crowd,
 }
 import ./nights { Name, OwnNight, longest_name }
+import ./numbers { read_whole_number }
 import ./shelf { Shelf }
+import ./wording { describe_whole_number }
 
 pub data Draft {
   id: Text,
@@ -32,25 +34,15 @@ pub fn Draft.of_night(night: OwnNight) -> Draft {
   }
 }
 
-// Reads "1200" or "1,200". A comma anywhere else may have been meant as a separator or a point.
-pub fn whole_number(text: Str) -> Int? {
-  groups = unicode.trim(text).split(',').list()
-  is_grouped = 1 <= groups[0].size <= 3
-    and not groups[0].starts_with("0")
-    and groups[1..].all(group => group.size == 3)
-  if groups.size > 1 and not is_grouped { return none }
-  groups.join("").parse_digits(10)
-}
-
-fn arrival(word: Str) -> Arrival? { Arrival.of(try whole_number(word)) }
+fn arrival(word: Str) -> Arrival? { Arrival.of(try read_whole_number(word)) }
 
 fn Draft.read_name(self) -> Name? { Name.of(unicode.trim(@name)) }
 
-fn Draft.read_at_door(self) -> AtDoor? { AtDoor.of(try whole_number(@at_door)) }
+fn Draft.read_at_door(self) -> AtDoor? { AtDoor.of(try read_whole_number(@at_door)) }
 
-fn Draft.read_payments(self) -> Payments? { Payments.of(try whole_number(@payments)) }
+fn Draft.read_payments(self) -> Payments? { Payments.of(try read_whole_number(@payments)) }
 
-fn Draft.read_buyers(self) -> BuyerPercent? { BuyerPercent.of(try whole_number(@buyers)) }
+fn Draft.read_buyers(self) -> BuyerPercent? { BuyerPercent.of(try read_whole_number(@buyers)) }
 
 pub fn Draft.read_arrivals(self) -> Arrivals? {
   var counts = List<Arrival>()
@@ -80,24 +72,21 @@ pub fn Draft.problem(self, field: Field, others: Shelf) -> Text? {
   match field {
     :name if @read_name() is none => "Give it a name of 1 to {longest_name} characters."
     :name if others.is_taken(@name, @id) => "Another night has that name."
-    :at_door if @read_at_door() is none => "Enter {whole_number_from(0, max_crowd)}."
+    :at_door if @read_at_door() is none => "Enter {describe_whole_number(0, max_crowd)}."
     :arrivals => @arrivals_problem()
-    :payments if @read_payments() is none => "Enter {whole_number_from(1, figures.max_payments)}."
+    :payments if @read_payments() is none =>
+      "Enter {describe_whole_number(1, figures.max_payments)}."
     :buyers if @read_buyers() is none =>
-      "Enter {whole_number_from(figures.min_buyers, figures.max_buyers)}."
+      "Enter {describe_whole_number(figures.min_buyers, figures.max_buyers)}."
     :troubles => @troubles_problem()
     else => none
   }
 }
 
-pub fn whole_number_from(low: Int, high: Int) -> Text {
-  "a whole number from {low} to {high.with_commas()}"
-}
-
 fn Draft.arrivals_problem(self) -> Text? {
   words = @arrivals.words().list()
   if words.first_where(word => arrival(word) is none) is some(word) {
-    return "“{word}” isn't {whole_number_from(0, figures.max_arrivals)}."
+    return "“{word}” isn't {describe_whole_number(0, figures.max_arrivals)}."
   }
 
   if words.is_empty() { return "Enter 1 to {sale_minutes} numbers." }

@@ -10,6 +10,10 @@ pub fn on_or_off(on: Bool) -> Str {
 // A number of thousandths as a whole percentage.
 pub fn per_mille(thousandths: Int) -> Text { "{(thousandths + 5) / 10}%" }
 
+pub fn describe_whole_number(low: Int, high: Int) -> Text {
+  "a whole number from {low} to {high.with_commas()}"
+}
+
 // Such as "Reviews, Bundles and Coupons".
 pub fn names(features: [Feature]) -> Text {
   last = features.last() else return ""

@@ -1,11 +1,12 @@
 // What the gate is doing and why, and the engineer's say in it.
 import browser
 import icons { Icon }
-import ../draft { whole_number, whole_number_from }
 import ../moves { LeastRate, Limit, max_least_rate, whole_line }
+import ../numbers { read_whole_number }
 import ../outlook { Outlook }
 import ../rehearsal
 import ../sale { Sale }
+import ../wording { describe_whole_number }
 
 table Batch | label: Str | count: u32 {
   small     | "250"      | 250
@@ -127,14 +128,14 @@ view LeastRateField(is_closed: Bool) {
       </small>
       if @is_refused {
         <small class="problem" role="alert">
-          "Enter {whole_number_from(0, max_least_rate)}. It's still {@setting}."
+          "Enter {describe_whole_number(0, max_least_rate)}. It's still {@setting}."
         </small>
       }
     </div>
   </div>
 }
 
-fn read_least_rate(text: Str) -> LeastRate? { LeastRate.of(try whole_number(text)) }
+fn read_least_rate(text: Str) -> LeastRate? { LeastRate.of(try read_whole_number(text)) }
 
 view BatchButton(batch: Batch) {
   <LetInButton
