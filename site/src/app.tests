@@ -1,6 +1,8 @@
 import test_tabs { BoundingBox, BrowserTab, css, open_tab, wait }
 import ./commands
-import ./helpers { figure, open_console, open_touch_screen, play, step, time_shown }
+import ./helpers {
+  figure, log_lines, open_console, open_touch_screen, play, step, time_shown, waiting,
+}
 import ./sale { Sale }
 
 with test_tabs
@@ -61,7 +63,7 @@ test "starting over asks first, unless the sale is over" {
   expect time_shown(tab) == "20:00:00" and tab.is_visible("Open the doors")
   tab.click("Skip to the end")
   tab.click("Start over")
-  expect figure(tab, "Waiting")[0] == "7,000"
+  expect waiting(tab) == "7,000"
 }
 
 test "going back a minute undoes that minute's moves, and keeps the earlier ones" {
@@ -174,7 +176,7 @@ test "a reload comes back to the same moment of the same night, paused" {
   tab.reload()
   wait(5s)
   expect time_shown(tab) == "20:01:00" and tab.is_visible("Gremlins · closes in 29m")
-  expect tab.texts(css(".log span")) == ["You let in 250 by hand."]
+  expect log_lines(tab) == ["You let in 250 by hand."]
 }
 
 // At 20:08:00 the console switches Review photos off, which changes the reason for a lock.

@@ -98,10 +98,28 @@ pub fn step(tab: BrowserTab, ticks: Int) {
   for _ in 0..ticks { tab.click("Step ten seconds") }
 }
 
+pub const limit_field = "Limit on projected load"
+pub const least_field = "Admit at least"
+
+pub fn enter_least(tab: BrowserTab, text: Str) {
+  tab.type(least_field, text)
+  tab.press_in(least_field, "enter")
+}
+
 // The value and the note that stand under a name at the top of the floor.
 pub fn figure(tab: BrowserTab, name: Str) -> List<Text> {
   tab.texts(css("[data-figure='{name}'] dd"))
 }
+
+pub fn waiting(tab: BrowserTab) -> Text { figure(tab, "Waiting")[0] }
+
+pub fn next_ticket(tab: BrowserTab) -> Text { figure(tab, "Admitting")[1] }
+
+// The gate's title and its reason.
+pub fn verdict_shown(tab: BrowserTab) -> List<Text> { tab.texts(css(".verdict > *")) }
+
+// The latest line is first.
+pub fn log_lines(tab: BrowserTab) -> List<Text> { tab.texts(css(".log span")) }
 
 // A feature's orders saved and failures avoided, in the debrief's table.
 pub fn saving_shown(tab: BrowserTab, feature: Str) -> (Text, Text) {

@@ -1,8 +1,8 @@
 import test_tabs { BrowserTab, css }
 import ./figures { Figures }
 import ./helpers {
-  diwali, figure, finish, open_console, open_with_nights, stampede, step, store_nights, time_shown,
-  troubled_diwali,
+  diwali, figure, finish, limit_field, open_console, open_with_nights, stampede, step, store_nights,
+  time_shown, troubled_diwali, waiting,
 }
 
 with test_tabs
@@ -40,9 +40,9 @@ test "a trickle joins by sixths, and all of it is accounted for" {
   expect tab.is_visible("A dot is 1 shopper. A lantern is 10 orders.")
   tab.click("Rehearse again")
   tab.click("Hold the gate")
-  for waiting in ["1", "3", "5", "6", "8", "10"] {
+  for count in ["1", "3", "5", "6", "8", "10"] {
     step(tab, 1)
-    expect figure(tab, "Waiting")[0] == waiting
+    expect waiting(tab) == count
   }
 }
 
@@ -50,9 +50,9 @@ test "Everyone lets in the largest crowd, also after a reload" {
   set_time_limit(120s)
   tab = open_on(stampede)
   tab.click("Let in Everyone")
-  expect figure(tab, "Waiting")[0] == "0"
+  expect waiting(tab) == "0"
   tab.reload()
-  expect figure(tab, "Waiting")[0] == "0" and finish(tab) == "12,839"
+  expect waiting(tab) == "0" and finish(tab) == "12,839"
   expect tab.is_visible("A dot is 20 shoppers. A lantern is 250 orders.")
 }
 
@@ -73,9 +73,9 @@ test "every percentage is of the night's own capacity and buyers" {
 
 test "before the doors open, a tab follows its night and keeps its settings" {
   tab = open_on(diwali)
-  tab.type("Limit on projected load", "90")
+  tab.type(limit_field, "90")
   store_nights(tab, [("Holi", Figures { ..diwali, at_door: 5 })])
-  expect tab.is_checked("Holi") and figure(tab, "Waiting")[0] == "5"
+  expect tab.is_checked("Holi") and waiting(tab) == "5"
   store_nights(tab, [])
   expect tab.is_checked("Lantern Night") and tab.is_visible("Limit 90%")
 }
@@ -86,9 +86,9 @@ test "a rehearsal keeps its figures until it's back before the doors opened" {
   store_nights(tab, [("Diwali", Figures { ..diwali, at_door: 5 })])
   tab.reload()
   tab.click("Go back a minute")
-  expect time_shown(tab) == "20:00:10" and figure(tab, "Waiting")[0] == "3,139"
+  expect time_shown(tab) == "20:00:10" and waiting(tab) == "3,139"
   tab.click("Go back a minute")
-  expect tab.is_checked("Diwali") and figure(tab, "Waiting")[0] == "5"
+  expect tab.is_checked("Diwali") and waiting(tab) == "5"
 }
 
 test "a saved rehearsal of a night outside the limits isn't played" {

@@ -1,5 +1,5 @@
 import test_tabs { BrowserTab, css, wait }
-import ./helpers { open_console, open_with_saved, step, time_shown }
+import ./helpers { limit_field, open_console, open_with_saved, step, time_shown }
 
 with test_tabs
 
@@ -18,7 +18,7 @@ fn expect_a_reload_to_change_nothing(tab: BrowserTab) {
 test "every kind of thing that the engineer does is still there after a reload" {
   set_time_limit(120s)
   tab = open_console()
-  tab.type("Limit on projected load", "70")
+  tab.type(limit_field, "70")
   expect_a_reload_to_change_nothing(tab)
   for label in [
     "Gremlins", "Let in 1,000", "Step ten seconds", "Hold the gate", "Gift wrap",

@@ -1,8 +1,8 @@
 import test_tabs { BrowserTab, css, wait }
 import ../figures { Figures }
 import ../helpers {
-  diwali, figure, open_console, open_twins, open_with_nights, percent_text, saving_shown, step,
-  time_shown,
+  diwali, figure, limit_field, log_lines, open_console, open_twins, open_with_nights, percent_text,
+  saving_shown, step, time_shown,
 }
 import ../replay
 import ../sale { Sale }
@@ -227,7 +227,7 @@ test "README.md's example runs as it's shown" {
   set_time_limit(120s)
   tab = open_console()
   tab.click("The Shout-out")
-  tab.type("Limit on projected load", "90")
+  tab.type(limit_field, "90")
   tab.click("Review videos")
   finish(tab)
   expect tab.texts(css("hgroup > *"))
@@ -246,7 +246,7 @@ test "each feature of a chain that's switched off together has its own saving" {
   tab.click("Live stock")
   tab.click("Switch the whole chain off")
   chain: List<Text> = ["Bundles", "Suggestions", "Gift wrap", "Delivery dates", "Live stock"]
-  expect tab.texts(css(".log span")).reversed() == chain.map(name => "You switched {name} off.")
+  expect log_lines(tab).reversed() == chain.map(name => "You switched {name} off.")
   finish(tab)
   expect tab.is_visible("17,327 orders completed")
   expect saving_shown(tab, "Live stock") == ("−802", "0")
@@ -264,7 +264,7 @@ test "going back to just after a batch keeps it, in the log and in the savings" 
   step(tab, 6)
   tab.click("Go back a minute")
   expect time_shown(tab) == "20:01:00"
-  expect tab.texts(css(".log span")) == ["You let in 2,020 by hand.", "You switched Coupons off."]
+  expect log_lines(tab) == ["You let in 2,020 by hand.", "You switched Coupons off."]
   finish(tab)
   expect tab.is_visible("16,898 orders completed")
   expect saving_shown(tab, "Coupons") == ("−358", "0")

@@ -1,5 +1,8 @@
 import test_tabs { BrowserTab, css, wait }
-import ../helpers { Twins, figure, has_class, open_console, open_twins, percent_text, play, step }
+import ../helpers {
+  Twins, figure, has_class, limit_field, next_ticket, open_console, open_twins, percent_text, play,
+  step,
+}
 import ../sale { Sale }
 
 with test_tabs
@@ -90,8 +93,7 @@ test "the figures follow every tick into an overload and out of it" {
   line = twins.sale.line
   expect twins.sale.shop.failed > 0 and twins.sale.shop.paying.is_empty()
   expect line.waiting[0].ticket > line.admitted + 1
-  expect figure(twins.tab, "Admitting")[1]
-    == "Next is ticket {line.waiting[0].ticket.with_commas()}"
+  expect next_ticket(twins.tab) == "Next is ticket {line.waiting[0].ticket.with_commas()}"
 }
 
 test "after closing there's no wait and no next ticket, and at the end there's no load" {
@@ -103,7 +105,7 @@ test "after closing there's no wait and no next ticket, and at the end there's n
   expect twins.tab.is_visible("Lantern Night · closed, last orders")
   expect figure(twins.tab, "Waiting") == ["35", "3,043 gave up"]
   expect figure(twins.tab, "Admitting") == ["0/min", "The doors are closed"]
-  expect twins.tab.is_disabled("Limit on projected load")
+  expect twins.tab.is_disabled(limit_field)
   while not twins.sale.is_over() {
     twins.step(1)
     expect_figures(twins)

@@ -2,8 +2,9 @@ import json
 import test_tabs { BoundingBox, BrowserTab, css, wait }
 import ../figures { Figures }
 import ../helpers {
-  diwali, figure, finish, has_class, night_of, open_console, open_touch_screen, open_with_nights,
-  open_with_saved, saving_shown, stall, step, time_shown, troubled_diwali,
+  diwali, enter_least, figure, finish, has_class, least_field, limit_field, log_lines, next_ticket,
+  night_of, open_console, open_touch_screen, open_with_nights, open_with_saved, saving_shown, stall,
+  step, time_shown, troubled_diwali, verdict_shown, waiting,
 }
 import ../nights { Night }
 import ../replay
@@ -18,8 +19,6 @@ const no_steady_pace: List<Text> = [
   "A few would fit. Set a least rate to admit them.",
 ]
 
-fn verdict_shown(tab: BrowserTab) -> List<Text> { tab.texts(css(".verdict > *")) }
-
 test "a held gate admits nobody, and then goes on with the next ticket" {
   tab = open_console()
   step(tab, 1)
@@ -30,7 +29,7 @@ test "a held gate admits nobody, and then goes on with the next ticket" {
   tab.click("Release the gate")
   step(tab, 1)
   expect verdict_shown(tab)[0] == "Admitting 882 a minute"
-  expect figure(tab, "Admitting")[1] == "Next is ticket 295"
+  expect next_ticket(tab) == "Next is ticket 295"
 }
 
 // Each shopper's load peaks at 4,359, so 2,000 of them make 87.2% of capacity.
@@ -42,7 +41,7 @@ test "a batch that takes the projection over the limit shuts the gate, until the
     == ["Shut: over the limit", "The projection peaks at 88%, and the limit is 85%."]
   step(tab, 3)
   expect figure(tab, "Browsing")[0] == "2,000" and figure(tab, "Admitting")[0] == "0/min"
-  tab.type("Limit on projected load", "100")
+  tab.type(limit_field, "100")
   expect verdict_shown(tab)[0].starts_with("Admitting") and tab.is_visible("Limit 100%")
 }
 
@@ -58,15 +57,13 @@ test "pointing at a batch shows its wave, and lets nobody in" {
   expect tab.count(css(".supposed")) == 0 and figure(tab, "Browsing")[0] == "0"
 }
 
-fn waiting(tab: BrowserTab) -> Text { figure(tab, "Waiting")[0] }
-
 fn batches_let_in(tab: BrowserTab) -> Int { tab.count(css(".log span"), showing: "by hand") }
 
 test "a right-click, pointing and tabbing let nobody in, and a click does" {
   tab = open_console()
   tab.right_click("Let in 250")
   tab.hover("Let in 250")
-  tab.press_in("Limit on projected load", "tab")
+  tab.press_in(limit_field, "tab")
   expect tab.is_focused("Let in 250")
   tab.press("tab")
   expect not tab.is_focused("Let in 250") and waiting(tab) == "7,000"
@@ -147,7 +144,7 @@ test "there's nobody to let in twice, or after closing" {
   expect figure(tab, "Browsing")[0] == "7,000" and tab.is_disabled("Let in 250")
   step(tab, 1)
   expect not tab.is_disabled("Let in 250")
-  tab.type("Limit on projected load", "50")
+  tab.type(limit_field, "50")
   tab.click("60×")
   tab.click("Play")
   wait(31s)
@@ -158,19 +155,19 @@ test "there's nobody to let in twice, or after closing" {
 // Half of capacity carries 91 visits of 54,800 a tick, and 95% of that is 86.
 test "a limit that's set before opening carries over to another night" {
   tab = open_console()
-  tab.type("Limit on projected load", "50")
+  tab.type(limit_field, "50")
   tab.click("Gremlins")
   expect verdict_shown(tab)[0] == "Ready to admit 516 a minute"
-  expect figure(tab, "Waiting")[0] == "4,000"
+  expect waiting(tab) == "4,000"
 }
 
 // 1,750 shoppers peak at 76.3% of capacity. A stream of one more a tick would add 0.3% by then.
 test "the gate is shut just over the limit, and trickles just under it" {
   tab = open_console()
   for batch in ["1,000", "250", "250", "250"] { tab.click("Let in {batch}") }
-  tab.type("Limit on projected load", "76")
+  tab.type(limit_field, "76")
   expect verdict_shown(tab)[0] == "Shut: over the limit"
-  tab.type("Limit on projected load", "77")
+  tab.type(limit_field, "77")
   expect verdict_shown(tab)[0] == "Admitting 12 a minute"
 }
 
@@ -181,7 +178,7 @@ test "the gate says when the whole line fits" {
   tab.click("Open the doors")
   wait(7s)
   expect verdict_shown(tab)[0] == "Room for everyone"
-  expect figure(tab, "Waiting")[0] == "85" and figure(tab, "Admitting")[0] == "510/min"
+  expect waiting(tab) == "85" and figure(tab, "Admitting")[0] == "510/min"
 }
 
 test "a batch that had the focus when the sale ended isn't still previewed afterward" {
@@ -212,10 +209,10 @@ test "the gate tells being over the limit from having no steady pace, being at i
   tab.click("Release the gate")
   tab.click("Inject Database failover")
   tab.click("Let in 1,000")
-  tab.type("Limit on projected load", "70")
+  tab.type(limit_field, "70")
   expect verdict_shown(tab) == no_steady_pace
   expect lamps(tab) == (false, false)
-  tab.type("Limit on projected load", "69")
+  tab.type(limit_field, "69")
   expect verdict_shown(tab)
     == ["Shut: over the limit", "The projection peaks at 70%, and the limit is 69%."]
   expect lamps(tab) == (false, true) and tab.texts(css("label.limit strong")) == ["69%"]
@@ -228,25 +225,15 @@ test "the gate tells being over the limit from having no steady pace, being at i
 
 test "going back a minute puts the limit's slider back" {
   tab = open_console()
-  tab.type("Limit on projected load", "60")
+  tab.type(limit_field, "60")
   step(tab, 1)
-  tab.type("Limit on projected load", "95")
+  tab.type(limit_field, "95")
   tab.click("Go back a minute")
-  expect tab.value("Limit on projected load") == "60"
+  expect tab.value(limit_field) == "60"
 }
 
-const least_field = "Admit at least"
 const as_asked = "That's the least that you asked for."
 const as_paced = "That's a pace checkout can keep up with."
-
-fn enter_least(tab: BrowserTab, text: Str) {
-  tab.type(least_field, text)
-  tab.press_in(least_field, "enter")
-}
-
-fn log_lines(tab: BrowserTab) -> List<Text> { tab.texts(css(".log span")) }
-
-fn next_ticket(tab: BrowserTab) -> Text { figure(tab, "Admitting")[1] }
 
 fn refusals(tab: BrowserTab) -> List<Text> { tab.texts(css(".least [role=alert]")) }
 
@@ -334,7 +321,7 @@ test "a least rate of 1 moves the line of the smallest checkout" {
     each(("0", "Shut: no steady pace", "20"), ("1", "Ready to admit 6 a minute", "14"))
   tab = open_with_nights([("Stall", stall)])
   tab.click("Stall")
-  tab.type("Limit on projected load", "50")
+  tab.type(limit_field, "50")
   enter_least(tab, typed)
   expect verdict_shown(tab)[0] == title
   step(tab, 6)
@@ -344,7 +331,7 @@ test "a least rate of 1 moves the line of the smallest checkout" {
 test "an empty shop isn't said to be at the limit, until a least rate has filled it" {
   tab = open_with_nights([("Stall", stall)])
   tab.click("Stall")
-  tab.type("Limit on projected load", "50")
+  tab.type(limit_field, "50")
   step(tab, 6)
   expect waiting(tab) == "20" and verdict_shown(tab) == no_steady_pace
   enter_least(tab, "6,000")
@@ -478,8 +465,6 @@ test "the least rate fits a phone, and its refusal doesn't move the buttons belo
   expect refusals(tab).size == 1 and tab.bounding_box(css(".panel.gate")).height == height
   for part in ["html", ".panel.gate"] { expect not tab.overflows_horizontally(css(part)) }
 }
-
-const limit_field = "Limit on projected load"
 
 // A phone that's scrolled to show the slider. The handle is 70% of the way along.
 fn open_at_slider() -> (BrowserTab, BoundingBox) {

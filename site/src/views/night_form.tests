@@ -1,6 +1,7 @@
 import test_tabs { BrowserTab, css, wait }
 import ../helpers {
-  diwali, figure, finish, open_console, open_with_nights, step, store_nights, time_shown,
+  diwali, figure, finish, limit_field, open_console, open_with_nights, step, store_nights,
+  time_shown, waiting,
 }
 
 with test_tabs
@@ -50,10 +51,10 @@ test "a night is previewed as it's typed, and saving chooses it" {
   expect [1, 2, 30].map(bar => tab.attribute(css(".minutes i:nth-child({bar})"), "style") else "")
     == ["height: 100%;", "height: 75%;", "height: 25%;"]
   tab.click("Save")
-  expect tab.is_checked("Diwali") and figure(tab, "Waiting")[0] == "3,000"
+  expect tab.is_checked("Diwali") and waiting(tab) == "3,000"
   expect tab.is_visible("Ready to admit 366 a minute")
   step(tab, 1)
-  expect figure(tab, "Waiting")[0] == "3,139" and finish(tab) == "3,666"
+  expect waiting(tab) == "3,139" and finish(tab) == "3,666"
   expect figure(tab, "Waiting") == ["124", "804 gave up"]
   wait(1s)
   expect tab.texts(css(".run:last-child p")) == ["2,813 ordered", "1,328 failed"]
@@ -63,7 +64,7 @@ test "a night is previewed as it's typed, and saving chooses it" {
 test "a best outlasts a renaming, but not a change of figures" {
   set_time_limit(120s)
   tab = open_diwali()
-  tab.type("Limit on projected load", "90")
+  tab.type(limit_field, "90")
   step(tab, 66)
   tab.reload()
   expect tab.is_visible("Diwali · closes in 19m")

@@ -1,5 +1,5 @@
 import test_tabs { BrowserTab, css }
-import ../helpers { figure, open_console, open_with_saved, step, time_shown }
+import ../helpers { figure, next_ticket, open_console, open_with_saved, step, time_shown }
 
 with test_tabs
 
@@ -9,7 +9,7 @@ test "an injected slowdown shuts the gate on a full shop, and can be ended early
   step(tab, 24)
   tab.click("Inject Slow bank")
   expect tab.is_visible("Shut: over the limit")
-  ticket = figure(tab, "Admitting")[1]
+  ticket = next_ticket(tab)
   step(tab, 5)
   expect figure(tab, "Admitting") == ["0/min", ticket]
   expect figure(tab, "Orders")[1] != "0 payments failed"

@@ -1,5 +1,7 @@
 import test_tabs { BoundingBox, BrowserTab, css, wait }
-import ../helpers { diwali, open_console, open_touch_screen, step, store_nights, time_shown }
+import ../helpers {
+  diwali, log_lines, open_console, open_touch_screen, step, store_nights, time_shown,
+}
 
 with test_tabs
 
@@ -24,7 +26,7 @@ test "on a phone, a second tap where Play was pauses, and loses no move" {
   tap_spot(tab, spot)
   wait(2s)
   expect time_shown(tab) == "20:01:20" and tab.is_visible("Play")
-  expect tab.texts(css(".log span")) == ["You switched Gift wrap off.", "You let in 250 by hand."]
+  expect log_lines(tab) == ["You switched Gift wrap off.", "You let in 250 by hand."]
 }
 
 test "on a phone, two taps where Step is take two steps, though the first pauses" {

@@ -1,5 +1,7 @@
 import test_tabs { BrowserTab, css, wait }
-import ../helpers { has_class, open_console, open_twins, percent_text, step, time_shown }
+import ../helpers {
+  has_class, limit_field, open_console, open_twins, percent_text, step, time_shown,
+}
 
 with test_tabs
 
@@ -119,7 +121,7 @@ test "the chart stays tall enough for an overload that has passed" {
 
 test "the admissions strip is cut off when the gate is at its widest" {
   tab = open_console()
-  tab.type("Limit on projected load", "100")
+  tab.type(limit_field, "100")
   for label in ["Reviews", "Live stock"] {
     tab.click(label)
     tab.click("Switch the whole chain off")
