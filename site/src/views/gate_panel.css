@@ -1,5 +1,8 @@
 .gate { justify-content: space-between; }
 
+/* The hint under each of the panel's controls. */
+:where(.gate) :global(small) { color: var(--muted-foreground); font-size: 0.76rem; }
+
 .verdict { --tone: var(--violet); min-height: 4.4rem; display: grid; align-content: center; padding: 0.3rem 0.8rem; border-radius: var(--radius); background: color-mix(in srgb, var(--tone) 14%, transparent); }
 .verdict.open { --tone: var(--teal); }
 .verdict.alarm { --tone: var(--rose); }
@@ -14,11 +17,6 @@
 #about-least-rate small { grid-area: 1 / 1; }
 .covered { visibility: hidden; }
 .problem { color: var(--rose); }
-
-.limit { gap: 0.1rem; }
-.limit span { display: flex; justify-content: space-between; }
-.limit input { width: 100%; height: 1.4rem; min-height: 0; touch-action: pan-y pinch-zoom; }
-small { color: var(--muted-foreground); font-size: 0.76rem; }
 
 .by-hand { display: flex; flex-wrap: wrap; align-items: center; gap: 0.2rem 0.35rem; }
 .by-hand span { flex: 1; font-weight: 500; white-space: nowrap; }

@@ -1,12 +1,12 @@
 // What the gate is doing and why, and the engineer's say in it.
-import browser
 import icons { Icon }
-import ../moves { LeastRate, Limit, max_least_rate, whole_line }
+import ../moves { LeastRate, max_least_rate, whole_line }
 import ../numbers { read_whole_number }
 import ../outlook { Outlook }
 import ../rehearsal
 import ../sale { Sale }
 import ../wording { describe_whole_number }
+import ./limit_slider { LimitSlider }
 
 table Batch | label: Str | count: u32 {
   small     | "250"      | 250
@@ -29,71 +29,13 @@ pub view GatePanel() {
     <GateVerdict/>
     // What was typed for one sale isn't carried into another, or past closing.
     <LeastRateField key={(rehearsal.sale_number, @is_closed)} is_closed={@is_closed}/>
-    <label class="limit">
-      <span>"Limit on projected load"<strong>"{rehearsal.sale.limit}%"</strong></span>
-      <LimitSlider is_closed={@is_closed}/>
-      <small>"Higher admits more, and leaves less to spare for a slowdown."</small>
-    </label>
+    <LimitSlider is_closed={@is_closed}/>
     <div class="by-hand">
       <span>"Let in by hand"</span>
       for batch in Batch.all { <BatchButton batch={batch}/> }
       <small>"This ignores the limit. Point at a button to see its wave."</small>
     </div>
   </section>
-}
-
-// A browser has told a swipe from a drag by the time that a finger has gone this many pixels.
-const drag_pixels = 20.0
-
-// The browser moves the handle to a finger as it lands, though it may go on to scroll the page. So
-// that limit is held back until the finger has gone sideways, or has lifted without scrolling. Once
-// the browser scrolls, it sends no more of that finger's pointer events.
-view LimitSlider(is_closed: Bool) {
-  var landed_at = (0.0, 0.0)
-  var may_scroll = false
-  var is_stopping_scroll = false
-  var held_back: Limit? = none
-
-  fn ask_for(limit: Limit) {
-    if @may_scroll { @held_back = limit } else { _ = rehearsal.make(:set_limit(limit)) }
-  }
-
-  // A finger that stops a coasting page isn't a tap. The browser doesn't let that one be canceled.
-  fn start_touch(handle: EventHandle) {
-    @may_scroll = true
-    @is_stopping_scroll = browser.event_of(handle)?.cancelable == false
-  }
-
-  fn has_gone_sideways(finger: PointerEvent) -> Bool {
-    (x, y) = @landed_at
-    (finger.client_x - x).abs() > max(drag_pixels, (finger.client_y - y).abs())
-  }
-
-  fn accept_touch() {
-    @may_scroll = false
-    if @held_back.take() is some(limit) { ask_for(limit) }
-  }
-
-  fn forget_touch() {
-    @may_scroll = false
-    @held_back = none
-  }
-
-  <input
-    type="range"
-    aria-label="Limit on projected load"
-    min="50"
-    max="100"
-    disabled={is_closed}
-    value={Int(rehearsal.sale.limit)}
-    on.input={if Limit.of(value) is some(limit) { ask_for(limit) }}
-    on.pointerdown={@landed_at = (event.client_x, event.client_y)}
-    on.pointermove={if has_gone_sideways(event) { accept_touch() }}
-    on.pointerup={if not @is_stopping_scroll { accept_touch() }}
-    on.touchstart={start_touch(event.handle)}
-    on.touchend={forget_touch()}
-    on.touchcancel={forget_touch()}
-  />
 }
 
 view LeastRateField(is_closed: Bool) {

@@ -1,10 +1,10 @@
 import json
-import test_tabs { BoundingBox, BrowserTab, css, wait }
+import test_tabs { BrowserTab, css, wait }
 import ../figures { Figures }
 import ../helpers {
   diwali, enter_least, figure, finish, has_class, least_field, limit_field, log_lines, next_ticket,
-  night_of, open_console, open_touch_screen, open_with_nights, open_with_saved, saving_shown, stall,
-  step, time_shown, troubled_diwali, verdict_shown, waiting,
+  night_of, open_console, open_with_nights, open_with_saved, saving_shown, stall, step, time_shown,
+  troubled_diwali, verdict_shown, waiting,
 }
 import ../nights { Night }
 import ../replay
@@ -152,15 +152,6 @@ test "there's nobody to let in twice, or after closing" {
   expect tab.is_disabled("Let in 250") and tab.is_disabled("Hold the gate")
 }
 
-// Half of capacity carries 91 visits of 54,800 a tick, and 95% of that is 86.
-test "a limit that's set before opening carries over to another night" {
-  tab = open_console()
-  tab.type(limit_field, "50")
-  tab.click("Gremlins")
-  expect verdict_shown(tab)[0] == "Ready to admit 516 a minute"
-  expect waiting(tab) == "4,000"
-}
-
 // 1,750 shoppers peak at 76.3% of capacity. A stream of one more a tick would add 0.3% by then.
 test "the gate is shut just over the limit, and trickles just under it" {
   tab = open_console()
@@ -221,15 +212,6 @@ test "the gate tells being over the limit from having no steady pace, being at i
   enter_least(tab, "6,000")
   step(tab, 2)
   expect verdict_shown(tab) == at_the_limit and lamps(tab) == (false, false)
-}
-
-test "going back a minute puts the limit's slider back" {
-  tab = open_console()
-  tab.type(limit_field, "60")
-  step(tab, 1)
-  tab.type(limit_field, "95")
-  tab.click("Go back a minute")
-  expect tab.value(limit_field) == "60"
 }
 
 const as_asked = "That's the least that you asked for."
@@ -341,7 +323,7 @@ test "an empty shop isn't said to be at the limit, until a least rate has filled
 }
 
 // Looks in every half minute, for when people wait and nobody is admitted, under the limit.
-fn standstills(night: Night, limit: Limit, rate: LeastRate) -> List<Sale> {
+fn standstills(night: Night, limit: moves.Limit, rate: LeastRate) -> List<Sale> {
   var sale = Sale(night), found = List<Sale>()
   _ = sale.make(:set_limit(limit), :engineer)
   _ = sale.make(:set_least_rate(rate), :engineer)
@@ -358,7 +340,7 @@ test "whenever the line stands still, the gate says that there's no room only if
   set_time_limit(120s)
   night = each(Night.lanterns, :gremlins, night_of(troubled_diwali), night_of(stall))
   moments = [(50, 0), (85, 0), (100, 0), (50, 1), (85, 6000)].flat_map(
-    ((limit, rate)) => standstills(night, Limit(limit), LeastRate(rate))
+    ((limit, rate)) => standstills(night, moves.Limit(limit), LeastRate(rate))
   )
   expect not moments.is_empty()
   for sale in moments {
@@ -466,52 +448,6 @@ test "the least rate fits a phone, and its refusal doesn't move the buttons belo
   for part in ["html", ".panel.gate"] { expect not tab.overflows_horizontally(css(part)) }
 }
 
-// A phone that's scrolled to show the slider. The handle is 70% of the way along.
-fn open_at_slider() -> (BrowserTab, BoundingBox) {
-  tab = open_touch_screen(390, 844)
-  tab.scroll_by(css(".figures"), 0.0, tab.bounding_box(limit_field).y - 500.0)
-  (tab, tab.bounding_box(limit_field))
-}
-
-fn limit_shown(tab: BrowserTab) -> (Text, Text) {
-  (tab.texts(css("label.limit strong"))[0], tab.value(limit_field))
-}
-
-test "a swipe up from the limit's slider only scrolls, and dragging its handle sets it" {
-  (tab, slider) = open_at_slider()
-  tab.finger_down(limit_field, 50.0, 10.0)
-  tab.finger_move(limit_field, 50.0, -150.0)
-  tab.finger_up()
-  expect tab.bounding_box(limit_field).y < slider.y - 100.0
-  expect limit_shown(tab) == ("85%", "85") and log_lines(tab).is_empty()
-  tab.reload()
-  expect limit_shown(tab) == ("85%", "85") and log_lines(tab).is_empty()
-
-  tab.finger_down(limit_field, slider.width * 0.7, 10.0)
-  tab.finger_move(limit_field, 0.0, 10.0)
-  expect limit_shown(tab) == ("50%", "50")
-  tab.finger_up()
-  expect limit_shown(tab) == ("50%", "50") and log_lines(tab) == ["You set the limit to 50%."]
-}
-
-test "a tap, a small nudge, the mouse and the keys set the limit" {
-  (tab, slider) = open_at_slider()
-  tab.tap(limit_field)
-  expect limit_shown(tab) == ("75%", "75")
-  tab.finger_down(limit_field, slider.width / 2.0, 10.0)
-  tab.finger_move(limit_field, slider.width / 2.0 + 19.0, 10.0)
-  tab.finger_up()
-  expect limit_shown(tab) == ("78%", "78")
-  tab.point_at(limit_field, 2.0, 10.0)
-  tab.pointer_down()
-  expect limit_shown(tab) == ("50%", "50")
-  tab.point_at(limit_field, slider.width + 10.0, 60.0)
-  expect limit_shown(tab) == ("100%", "100")
-  tab.pointer_up()
-  tab.press_in(limit_field, "left")
-  expect limit_shown(tab) == ("99%", "99") and log_lines(tab) == ["You set the limit to 99%."]
-}
-
 test "being over the limit outranks an empty line, and still lights the alarm of a held gate" {
   tab = open_console()
   tab.click("Let in Everyone")
@@ -532,24 +468,4 @@ test "an empty line has room for everyone, and the gate is lit as open once some
     expect lamps(tab) == (is_open, false) and figure(tab, "Admitting")[0] == rate
     step(tab, 1)
   }
-}
-
-test "the keys take the limit to each end and no further, and a run of them is logged once" {
-  tab = open_console()
-  tab.press_in(limit_field, "home")
-  expect limit_shown(tab) == ("50%", "50")
-  for label in ["Hold the gate", "Release the gate"] { tab.click(label) }
-  for key in ["end", "right", "left"] { tab.press_in(limit_field, key) }
-  expect limit_shown(tab) == ("99%", "99")
-  expect verdict_shown(tab)[0] == "Ready to admit 1,026 a minute"
-  expected: List<Text> = [
-    "You set the limit to 50%.",
-    "You held the gate.",
-    "You released the gate.",
-    "You set the limit to 99%.",
-  ]
-
-  expect log_lines(tab).reversed() == expected
-  tab.reload()
-  expect log_lines(tab).reversed() == expected
 }
