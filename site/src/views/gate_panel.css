@@ -9,15 +9,6 @@
 .verdict strong { color: var(--tone); font-size: 1.15rem; }
 .verdict p { margin: 0; font-size: 0.82rem; line-height: 1.3; }
 
-.least { display: grid; grid-template-columns: 1fr 5.5rem auto; align-items: center; gap: 0.2rem 0.5rem; }
-.least input { min-width: 0; text-align: right; }
-
-/* A refusal takes the hint's place, so that a button doesn't move away from the press that left the field. */
-#about-least-rate { grid-column: 1 / -1; display: grid; }
-#about-least-rate small { grid-area: 1 / 1; }
-.covered { visibility: hidden; }
-.problem { color: var(--rose); }
-
 .by-hand { display: flex; flex-wrap: wrap; align-items: center; gap: 0.2rem 0.35rem; }
 .by-hand span { flex: 1; font-weight: 500; white-space: nowrap; }
 .by-hand small { width: 100%; }
