@@ -11,10 +11,11 @@ import ./replay
 import ./report
 import ./sale { Sale }
 import ./shop { Shop }
+import ./views/batch_buttons { LetInButton }
 import ./views/debrief { Debrief }
 import ./views/feature_panel { FeaturePanel }
 import ./views/floor { Floor }
-import ./views/gate_panel { GatePanel, LetInButton }
+import ./views/gate_panel { GatePanel }
 import ./views/help { Help }
 import ./views/ledger_panel { LedgerPanel }
 import ./views/log_panel { LogPanel }

@@ -8,7 +8,3 @@
 .verdict.alarm { --tone: var(--rose); }
 .verdict strong { color: var(--tone); font-size: 1.15rem; }
 .verdict p { margin: 0; font-size: 0.82rem; line-height: 1.3; }
-
-.by-hand { display: flex; flex-wrap: wrap; align-items: center; gap: 0.2rem 0.35rem; }
-.by-hand span { flex: 1; font-weight: 500; white-space: nowrap; }
-.by-hand small { width: 100%; }

@@ -1,17 +1,11 @@
 // What the gate is doing and why, and the engineer's say in it.
 import icons { Icon }
-import ../moves { whole_line }
 import ../outlook { Outlook }
 import ../rehearsal
 import ../sale { Sale }
+import ./batch_buttons { BatchButtons }
 import ./least_rate_field { LeastRateField }
 import ./limit_slider { LimitSlider }
-
-table Batch | label: Str | count: u32 {
-  small     | "250"      | 250
-  large     | "1,000"    | 1000
-  everyone  | "Everyone" | whole_line
-}
 
 pub view GatePanel() {
   live is_held = rehearsal.sale.is_held
@@ -29,33 +23,8 @@ pub view GatePanel() {
     // What was typed for one sale isn't carried into another, or past closing.
     <LeastRateField key={(rehearsal.sale_number, @is_closed)} is_closed={@is_closed}/>
     <LimitSlider is_closed={@is_closed}/>
-    <div class="by-hand">
-      <span>"Let in by hand"</span>
-      for batch in Batch.all { <BatchButton batch={batch}/> }
-      <small>"This ignores the limit. Point at a button to see its wave."</small>
-    </div>
+    <BatchButtons/>
   </section>
-}
-
-view BatchButton(batch: Batch) {
-  <LetInButton
-    count={batch.count}
-    class="small"
-    aria-label="Let in {batch.label}"
-    disabled={not rehearsal.sale.can_let_in()}
-    on.pointerenter={rehearsal.consider(batch.count)}
-    on.focus={rehearsal.consider(batch.count)}
-    on.pointerleave={rehearsal.consider(0)}
-    on.blur={rehearsal.consider(0)}
-  >
-    {batch.label}
-  </LetInButton>
-}
-
-// A claim in app.stet lets this view alone admit people by hand, so keep it to this one handler.
-// No claim can tell a click from another event, so gate_panel.tests tries each of the others.
-pub view LetInButton(count: u32, children: view(), ...button) {
-  <button ... on.click={rehearsal.let_in(count)}>children()</button>
 }
 
 view GateVerdict() {
