@@ -118,6 +118,8 @@ pub fn next_ticket(tab: BrowserTab) -> Text { figure(tab, "Admitting")[1] }
 // The gate's title and its reason.
 pub fn verdict_shown(tab: BrowserTab) -> List<Text> { tab.texts(css(".verdict > *")) }
 
+pub const as_asked = "That's the least that you asked for."
+
 // The latest line is first.
 pub fn log_lines(tab: BrowserTab) -> List<Text> { tab.texts(css(".log span")) }
 

@@ -1,13 +1,11 @@
 import test_tabs { BrowserTab, css, wait }
 import ../figures { Figures }
 import ../helpers {
-  enter_least, figure, finish, least_field, limit_field, log_lines, next_ticket, open_console,
-  open_with_nights, saving_shown, stall, step, time_shown, verdict_shown, waiting,
+  as_asked, enter_least, figure, finish, least_field, limit_field, log_lines, next_ticket,
+  open_console, open_with_nights, saving_shown, stall, step, time_shown, verdict_shown, waiting,
 }
 
 with test_tabs
-
-const as_asked = "That's the least that you asked for."
 
 fn refusals(tab: BrowserTab) -> List<Text> { tab.texts(css(".least [role=alert]")) }
 
