@@ -140,6 +140,14 @@ pub fn Sale.prices(self) -> Costs {
 
 pub fn Sale.projection(self) -> List<Int> { forecast.project(@shop, @now, @prices()) }
 
+// What one shopper who came in now would add to each tick of the projection.
+fn Sale.footprint(self) -> List<Int> {
+  claim result.size == horizon
+  claim every tick in 0..horizon { result[tick] == load_of_one(@prices(), 0, tick + 1) }
+
+  forecast.footprint(@prices())
+}
+
 pub fn Sale.limit_load(self) -> Int { @checkout().from_percent(@limit) }
 
 pub fn Sale.latest_load(self) -> Int {
@@ -149,50 +157,44 @@ pub fn Sale.latest_load(self) -> Int {
 pub fn Sale.longest_wait(self) -> Int { @line.longest_wait(@now) }
 
 // How many the console would ask for in the coming tick, if no least rate were set.
-pub fn Sale.own_pace(self) -> Size {
-  gate.pace(@projection(), forecast.footprint(@prices()), @limit_load())
-}
+pub fn Sale.own_pace(self) -> Size { gate.pace(@projection(), @footprint(), @limit_load()) }
 
 pub fn Sale.least_a_tick(self) -> Size { @least_rate.ceil_div(ticks_a_minute) }
 
 // How many the console will admit in the coming tick. A least rate can outdo the console's own
 // pace, but never the limit.
 pub fn Sale.allowance(self) -> Size {
-  claim result <= @line.waiting.size
   claim if @is_held or not @are_doors_open() { result == 0 }
   claim if @projection().any(load => load > @limit_load()) { result == 0 }
-  claim result == 0
-    or gate.fits(result, @projection(), forecast.footprint(@prices()), @limit_load())
+  claim result == 0 or gate.fits(result, @projection(), @footprint(), @limit_load())
 
   // It's the console's own pace or a sixth of the least rate, rounded up, whichever is more. An
   // open gate admits fewer only if the line is shorter, or if no more fit under the limit.
   spec asked_for = min(@line.waiting.size, max(@own_pace(), (@least_rate + 5) / 6))
-  spec each_one = forecast.footprint(@prices())
   claim result <= asked_for
   claim if not @is_held and @are_doors_open() and result < asked_for {
-    not gate.fits(0, @projection(), each_one, @limit_load())
-      or not gate.fits(result + 1, @projection(), each_one, @limit_load())
+    not gate.fits(0, @projection(), @footprint(), @limit_load())
+      or not gate.fits(result + 1, @projection(), @footprint(), @limit_load())
   }
 
   if @is_held or not @are_doors_open() { return 0 }
-  (projected, footprint, limit) = (@projection(), forecast.footprint(@prices()), @limit_load())
+  (projected, footprint, limit) = (@projection(), @footprint(), @limit_load())
   pace = max(gate.pace(projected, footprint, limit), @least_a_tick())
   gate.room_for(min(@line.waiting.size, pace), projected, footprint, limit)
 }
 
 // Whether one more shopper would fit under the limit, whatever the console's pace.
 pub fn Sale.has_room(self) -> Bool {
-  spec each_one = forecast.footprint(@prices())
   claim result
-    == (gate.fits(0, @projection(), each_one, @limit_load())
-      and gate.fits(1, @projection(), each_one, @limit_load()))
+    == (gate.fits(0, @projection(), @footprint(), @limit_load())
+      and gate.fits(1, @projection(), @footprint(), @limit_load()))
 
   // Any least rate moves the line just when there's room.
   claim if @allowance() returns admitted {
     if @least_rate > 0 and @can_let_in() and not @is_held { result == (admitted > 0) }
   }
 
-  gate.room_for(1, @projection(), forecast.footprint(@prices()), @limit_load()) == 1
+  gate.room_for(1, @projection(), @footprint(), @limit_load()) == 1
 }
 
 // Plays one tick.
@@ -207,7 +209,7 @@ pub fn Sale.step(edit self) {
 
   // Those who are admitted don't take the projection over the limit.
   claim @line.admitted == before
-    or gate.fits(@line.admitted - before, projected, forecast.footprint(old @prices()), limit)
+    or gate.fits(@line.admitted - before, projected, old @footprint(), limit)
   claim if old @is_held { @line.admitted == before }
 
   // The same, but said of the very shop, prices and capacity that the tick is played with, and
