@@ -70,6 +70,19 @@ pub type Sale {
   // Only a tick or a move admits anyone, even if another method is added.
   claim every method except [step, run_until, make, admit] { @line.admitted == old @line.admitted }
 
+  // Only a move changes the gate's settings. So the console can't make room by raising the limit or
+  // releasing the gate, and the least rate stays as it was set, however few were admitted.
+  claim every method except [make] {
+    @limit == old @limit and @is_held == old @is_held and @least_rate == old @least_rate
+  }
+
+  // The console never gives up a feature that the engineer keeps on.
+  claim every method except [make] {
+    every feature: Feature {
+      if is_kept(old self, feature) { is_kept(self, feature) }
+    }
+  }
+
   // A sale keeps the night, and so the figures, that it started with.
   claim every method { identical(@night, old @night) }
 
@@ -83,7 +96,11 @@ pub type Sale {
 // if it's still under way, it's due to end when they're up.
 pub spec fn has_full_trouble(sale: Sale) -> Bool { has_trouble_until(sale, sale.now) }
 
-// The same, of just those that strike by the tick `latest`.
+// The same, but a tick behind. A step moves the clock on, gives the console its turn, and only then
+// starts the new tick's trouble. Until it has, only the earlier troubles can be in force.
+spec fn has_earlier_trouble(sale: Sale) -> Bool { has_trouble_until(sale, sale.now - 1) }
+
+// Counts just the troubles that strike by the tick `latest`.
 spec fn has_trouble_until(sale: Sale, latest: Int) -> Bool {
   sale.history.size == sale.now and every struck: Int, slowdown: Slowdown {
     if struck <= latest and strikes(sale.night, struck, slowdown) {
@@ -197,44 +214,25 @@ pub fn Sale.has_room(self) -> Bool {
   gate.room_for(1, @projection(), @footprint(), @limit_load()) == 1
 }
 
-// Plays one tick.
+// Plays one tick. The claims below the type say what it leaves alone.
 pub fn Sale.step(edit self) {
-  spec before = old @line.admitted
+  // The brief's rule: nobody is admitted automatically while the projected load exceeds its limit.
   spec projected = old @projection()
-  spec limit = old @limit_load()
-  claim @line.admitted == before + old @allowance()
-
-  // Nobody is admitted automatically while the projected load exceeds its limit.
-  claim if projected.any(load => load > limit) { @line.admitted == before }
-
-  // Those who are admitted don't take the projection over the limit.
-  claim @line.admitted == before
-    or gate.fits(@line.admitted - before, projected, old @footprint(), limit)
-  claim if old @is_held { @line.admitted == before }
+  claim if projected.any(load => load > old @limit_load()) { @line.admitted == old @line.admitted }
 
   // The same, but said of the very shop, prices and capacity that the tick is played with, and
   // without the gate's or the projection's code.
   claim before Shop.run(shop, now, prices, capacity) {
-    shop.entered == old @shop.entered or every ahead in 1..=horizon {
-      load_of_all(shop, now - 1, prices, ahead) * 100 <= old @limit * capacity
-    }
+    capacity == old @checkout().capacity
+      and (shop.entered == old @shop.entered or every ahead in 1..=horizon {
+        load_of_all(shop, now - 1, prices, ahead) * 100 <= old @limit * capacity
+      })
   }
 
-  claim before Shop.run(_, _, _, capacity) { capacity == old @checkout().capacity }
+  claim is_allowance(old self, @line.admitted - old @line.admitted)
 
-  // The console can't make room by raising the limit or releasing the gate.
-  claim @limit == old @limit and @is_held == old @is_held
-
-  // Nor can it wear out anyone's patience by skipping ahead.
+  // The console can't wear out anyone's patience by skipping ahead.
   claim @now == old @now + if old @is_over() { 0 } else { 1 }
-
-  // The least rate stays as it was set, however few were admitted.
-  claim @least_rate == old @least_rate
-
-  // The console never gives up a feature that the engineer keeps on.
-  claim every feature: Feature {
-    if is_kept(old self, feature) { is_kept(self, feature) }
-  }
 
   if @is_over() { return }
   admitted = @allowance()
@@ -242,18 +240,24 @@ pub fn Sale.step(edit self) {
   activity = @shop.run(@now + 1, @prices(), @checkout().capacity)
   @history.push(Sample { admitted, board: @board, slowdowns: @slowdowns(), activity })
   @advance_clock()
-  prove if has_full_trouble(old self) { has_trouble_until(self, @now - 1) }
   @update_line()
   @run_autopilot()
+  prove if has_full_trouble(old self) { has_earlier_trouble(self) }
   @start_trouble()
+}
+
+// A step admits just its allowance. That's nobody at a held gate, and never so many that they'd
+// take the projection over the limit.
+spec fn is_allowance(sale: Sale, admitted: Int) -> Bool {
+  admitted == sale.allowance()
+    and (if sale.is_held { admitted == 0 })
+    and (admitted == 0
+      or gate.fits(admitted, sale.projection(), sale.footprint(), sale.limit_load()))
 }
 
 // Plays on to this tick, or to the end of the sale if that comes first.
 pub fn Sale.run_until(edit self, tick: Int) {
   claim never uses Shop.enter except [Sale.step]
-  claim every feature: Feature {
-    if is_kept(old self, feature) { is_kept(self, feature) }
-  }
 
   while @now < tick and not @is_over() { @step() }
 }
@@ -285,26 +289,25 @@ fn Sale.advance_clock(edit self) {
 
 fn Sale.update_line(edit self) {
   claim @line.admitted == old @line.admitted
-  claim if has_trouble_until(old self, @now - 1) { has_trouble_until(self, @now - 1) }
 
   if not @are_doors_open() { return }
   @line.drop_impatient(@now)
   for _ in 0..@night.arrivals(@now) { @line.join(@now, @now + habits.patience(@line.joined + 1)) }
 }
 
-spec fn keeps_gate_and_crowd(before: Sale, after: Sale) -> Bool {
-  (after.limit, after.is_held, after.now) == (before.limit, before.is_held, before.now)
-    and after.least_rate == before.least_rate
+// The console's turn and the night's trouble come between ticks. Neither may move the clock, or
+// anyone in the line or the shop, so that what's claimed of the tick still holds after them.
+spec fn keeps_clock_and_crowd(before: Sale, after: Sale) -> Bool {
+  after.now == before.now
     and identical(after.line, before.line)
     and identical(after.shop, before.shop)
 }
 
 fn Sale.run_autopilot(edit self) {
-  claim keeps_gate_and_crowd(old self, self)
-  claim if has_trouble_until(old self, @now - 1) { has_trouble_until(self, @now - 1) }
-  claim every feature: Feature {
-    if is_kept(old self, feature) { is_kept(self, feature) }
-  }
+  claim keeps_clock_and_crowd(old self, self)
+
+  // The console touches no slowdown, present or past.
+  claim identical(@slow_until, old @slow_until) and identical(@history, old @history)
 
   if @has_autopilot and autopilot.choose(self) is some(choice) {
     _ = @make(:switch(choice.feature, choice.on), :console)
@@ -313,8 +316,8 @@ fn Sale.run_autopilot(edit self) {
 
 // This comes after the console's turn, so it has no more warning than of an injected slowdown.
 fn Sale.start_trouble(edit self) {
-  claim keeps_gate_and_crowd(old self, self)
-  claim if has_trouble_until(old self, @now - 1) { has_full_trouble(self) }
+  claim keeps_clock_and_crowd(old self, self)
+  claim if has_earlier_trouble(old self) { has_full_trouble(self) }
 
   for slowdown in Slowdown.all {
     if not strikes(@night, @now, slowdown) { continue }
