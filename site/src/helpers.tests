@@ -1,5 +1,5 @@
 import json
-import test_tabs { BrowserTab, css, open_blank_tab, open_tab }
+import test_tabs { BrowserTab, css, open_blank_tab, wait }
 import ./costs { Slowdown }
 import ./figures { Figures, Trouble }
 import ./moves { Move }
@@ -48,28 +48,28 @@ pub fn play(edit sale: Sale, ticks: Int) {
   for _ in 0..ticks { sale.step() }
 }
 
-// The page, with few frames a second so that a test can play a long stretch of it.
-pub fn open_console() -> BrowserTab {
-  tab = open_tab("/")
+// Opens the page with few frames a second, so that a test can play a long stretch of it.
+fn open_after(prepare: fn(BrowserTab)) -> BrowserTab {
+  tab = open_blank_tab()
+  prepare(tab)
+  tab.visit("/")
   tab.set_frame_rate(4)
   tab
+}
+
+pub fn open_console() -> BrowserTab {
+  open_after(_ => {})
 }
 
 pub fn open_touch_screen(width: Int, height: Int) -> BrowserTab {
-  tab = open_blank_tab()
-  tab.add_touch_screen()
-  tab.resize(width, height)
-  tab.visit("/")
-  tab.set_frame_rate(4)
-  tab
+  open_after(tab => {
+    tab.add_touch_screen()
+    tab.resize(width, height)
+  })
 }
 
 pub fn open_with_saved(text: Str) -> BrowserTab {
-  tab = open_blank_tab()
-  tab.store(:local, "latest-rehearsal", text)
-  tab.visit("/")
-  tab.set_frame_rate(4)
-  tab
+  open_after(tab => tab.store(:local, "latest-rehearsal", text))
 }
 
 // Replaces the saved nights, as another tab would. Each one's id is its place.
@@ -92,6 +92,12 @@ pub fn open_with_nights(named: [(Name, Figures)]) -> BrowserTab {
 pub fn finish(tab: BrowserTab) -> Text {
   tab.click("Skip to the end")
   figure(tab, "Orders")[0]
+}
+
+// Skips to the end, and waits until the debrief has the results of all its replays.
+pub fn skip_to_debrief(tab: BrowserTab) {
+  tab.click("Skip to the end")
+  wait(1s)
 }
 
 pub fn step(tab: BrowserTab, ticks: Int) {

@@ -1,5 +1,5 @@
 import test_tabs { BrowserTab, css, wait }
-import ./helpers { limit_field, open_console, open_with_saved, step, time_shown }
+import ./helpers { limit_field, open_console, open_with_saved, skip_to_debrief, step, time_shown }
 
 with test_tabs
 
@@ -46,8 +46,7 @@ test "the debrief is the same after a reload" {
   set_time_limit(120s)
   tab = open_console()
   tab.click("Let in 1,000")
-  tab.click("Skip to the end")
-  wait(1s)
+  skip_to_debrief(tab)
   before = tab.texts(css(".band"))
   expect tab.count(css(".run strong")) == 3
   tab.reload()

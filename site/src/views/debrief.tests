@@ -2,17 +2,12 @@ import test_tabs { BrowserTab, css, wait }
 import ../figures { Figures }
 import ../helpers {
   diwali, figure, limit_field, log_lines, open_console, open_twins, open_with_nights, percent_text,
-  saving_shown, step, time_shown,
+  saving_shown, skip_to_debrief, step, time_shown,
 }
 import ../replay
 import ../sale { Sale }
 
 with test_tabs
-
-fn finish(tab: BrowserTab) {
-  tab.click("Skip to the end")
-  wait(1s)
-}
 
 fn number(text: Str) -> Int {
   text.replace(",", "").replace("−", "-").to_int() else panic("not a number")
@@ -21,7 +16,7 @@ fn number(text: Str) -> Int {
 test "a night with no moves ties with the console, and accounts for everyone" {
   set_time_limit(120s)
   tab = open_console()
-  finish(tab)
+  skip_to_debrief(tab)
   expect tab.texts(css("hgroup > *"))
     == ["18,193 orders completed", "That's just what the console gets on its own. Can you beat it?"]
   expect tab.is_visible("Where all 34,360 went")
@@ -42,7 +37,7 @@ test "the three nights side by side are the three that the rules give" {
   set_time_limit(120s)
   tab = open_console()
   tab.click("Hold the gate")
-  finish(tab)
+  skip_to_debrief(tab)
   open = replay.without_gate(Sale(:lanterns))
   expect tab.texts(css(".run p")) == [
     "0 ordered",
@@ -69,7 +64,7 @@ test "a sacrifice that made room that nobody used is shown as a loss" {
   tab.click("Hold the gate")
   tab.click("Let in 1,000")
   tab.click("Coupons")
-  finish(tab)
+  skip_to_debrief(tab)
   expect tab.texts(css(".savings tbody :is(td, th)"))[4..] == ["70", "0", "−69"]
   expect tab.texts(css(".savings thead th")) == [
     "Feature", "Off for", "Load saved", "Room made", "Buyers put off", "Failures avoided",
@@ -81,7 +76,7 @@ test "giving up the minor features from the start beats the console" {
   set_time_limit(120s)
   tab = open_console()
   for label in ["Review videos", "Review photos", "Gift wrap", "Bundles"] { tab.click(label) }
-  finish(tab)
+  skip_to_debrief(tab)
   expect tab.is_visible("That's 565 more than the console gets on its own.")
   expect tab.texts(css(".savings tbody tr:last-child :is(td, th)"))[0] == "Gift wrap"
   expect tab.count(css(".savings tbody tr:last-child strong .success")) == 1
@@ -98,7 +93,7 @@ test "leaving in the middle of the replays leaves nothing of them behind" {
   wait(1s)
   expect time_shown(tab) == "20:00:00" and tab.is_visible("No feature has been off.")
   tab.click("Gremlins")
-  finish(tab)
+  skip_to_debrief(tab)
   expect tab.texts(css(".run strong"))[..2] == ["14,496", "14,496"]
 }
 
@@ -106,12 +101,12 @@ test "a lone sacrifice is credited with the failures that a night without it has
   set_time_limit(120s)
   tab = open_console()
   tab.click("The console may switch them")
-  finish(tab)
+  skip_to_debrief(tab)
   failed_before = number(tab.texts(css("[data-ending=failed] dd"))[0])
   tab.click("Rehearse again")
   tab.click("The console may switch them")
   tab.click("Gift wrap")
-  finish(tab)
+  skip_to_debrief(tab)
   avoided = failed_before - number(tab.texts(css("[data-ending=failed] dd"))[0])
   shown = tab.texts(css(".savings tbody :is(td, th)"))[5]
   expect avoided != 0 and number(shown) == avoided
@@ -121,20 +116,20 @@ test "a sacrifice that loses orders is shown as losing what a night that keeps i
   set_time_limit(120s)
   tab = open_console()
   tab.click("Coupons")
-  finish(tab)
+  skip_to_debrief(tab)
   expect tab.is_visible("17,005 orders completed")
   expect saving_shown(tab, "Coupons") == ("−1,243", "0")
   expect saving_shown(tab, "Delivery dates") == ("+317", "+216")
   expect saving_shown(tab, "Gift wrap") == ("+326", "+57")
   for label in ["Rehearse again", "Coupons", "Coupons"] { tab.click(label) }
-  finish(tab)
+  skip_to_debrief(tab)
   expect tab.is_visible("18,248 orders completed")
 }
 
 test "the console's own sacrifices are compared with nights on which it chooses afresh" {
   set_time_limit(120s)
   tab = open_console()
-  finish(tab)
+  skip_to_debrief(tab)
   expect saving_shown(tab, "Coupons") == ("−55", "0")
   expect saving_shown(tab, "Live stock") == ("+313", "0")
   expect saving_shown(tab, "Gift wrap") == ("+1,240", "+88")
@@ -146,7 +141,7 @@ test "a console that may not switch doesn't in the replays either" {
   tab = open_console()
   tab.click("The console may switch them")
   tab.click("Gift wrap")
-  finish(tab)
+  skip_to_debrief(tab)
   expect tab.is_visible("15,566 orders completed")
   expect saving_shown(tab, "Gift wrap") == ("+986", "+9")
 }
@@ -156,7 +151,7 @@ test "a sacrifice is compared with never making it, and not with the console's t
   tab = open_console()
   tab.click("Gremlins")
   tab.click("Gift wrap")
-  finish(tab)
+  skip_to_debrief(tab)
   expect tab.texts(css("hgroup > *"))
     == ["14,101 orders completed", "That's 395 fewer than the console gets on its own."]
   expect saving_shown(tab, "Gift wrap") == ("+668", "0")
@@ -167,7 +162,7 @@ fn finish_with_batch(tab: BrowserTab, batch: Str) -> (Int, Int) {
   step(tab, 6)
   tab.click("Let in {batch}")
   tab.reload()
-  finish(tab)
+  skip_to_debrief(tab)
   (number(figure(tab, "Orders")[0]), number(tab.texts(css("[data-ending=failed] dd"))[0]))
 }
 
@@ -191,7 +186,7 @@ test "each run's chart and figures are its own, and the rivals meet an injected 
   twins.click("Let in 1,000", :let_in(1000))
   twins.step(20)
   twins.click("Inject Database failover", :slow(:failover, true))
-  finish(twins.tab)
+  skip_to_debrief(twins.tab)
   twins.sale.run_until(999)
 
   // The rivals are played here by hand, and not by replay.stet.
@@ -229,7 +224,7 @@ test "README.md's example runs as it's shown" {
   tab.click("The Shout-out")
   tab.type(limit_field, "90")
   tab.click("Review videos")
-  finish(tab)
+  skip_to_debrief(tab)
   expect tab.texts(css("hgroup > *"))
     == ["18,372 orders completed", "That's 1,060 more than the console gets on its own."]
   expect tab.texts(css(".run strong")) == ["18,372", "17,312", "10,702"]
@@ -247,7 +242,7 @@ test "each feature of a chain that's switched off together has its own saving" {
   tab.click("Switch the whole chain off")
   chain: List<Text> = ["Bundles", "Suggestions", "Gift wrap", "Delivery dates", "Live stock"]
   expect log_lines(tab).reversed() == chain.map(name => "You switched {name} off.")
-  finish(tab)
+  skip_to_debrief(tab)
   expect tab.is_visible("17,327 orders completed")
   expect saving_shown(tab, "Live stock") == ("−802", "0")
   expect saving_shown(tab, "Suggestions") == ("−419", "−87")
@@ -265,7 +260,7 @@ test "going back to just after a batch keeps it, in the log and in the savings" 
   tab.click("Go back a minute")
   expect time_shown(tab) == "20:01:00"
   expect log_lines(tab) == ["You let in 2,020 by hand.", "You switched Coupons off."]
-  finish(tab)
+  skip_to_debrief(tab)
   expect tab.is_visible("16,898 orders completed")
   expect saving_shown(tab, "Coupons") == ("−358", "0")
 }

@@ -3,7 +3,6 @@ import ../helpers {
   Twins, figure, has_class, limit_field, next_ticket, open_console, open_twins, percent_text, play,
   step,
 }
-import ../sale { Sale }
 
 with test_tabs
 
@@ -39,20 +38,14 @@ test "the page fits a phone before, during and after a sale" {
 }
 
 test "in an overload, each figure is the one that its name says" {
-  tab = open_console()
-  var sale = Sale(:lanterns)
-  tab.click("The console may switch them")
-  _ = sale.make(:use_autopilot(false), :engineer)
-  step(tab, 24)
-  play(edit sale, 24)
-  tab.click("Let in 1,000")
-  _ = sale.make(:let_in(1000), :engineer)
-  tab.click("Inject Database failover")
-  _ = sale.make(:slow(:failover, true), :engineer)
-  step(tab, 14)
-  play(edit sale, 14)
+  var twins = open_twins()
+  twins.click("The console may switch them", :use_autopilot(false))
+  twins.step(24)
+  twins.click("Let in 1,000", :let_in(1000))
+  twins.click("Inject Database failover", :slow(:failover, true))
+  twins.step(14)
 
-  (line, shop) = (sale.line, sale.shop)
+  (tab, line, shop) = (twins.tab, twins.sale.line, twins.sale.shop)
   expect line.gave_up > 0 and shop.paying.size > 0 and shop.failed > shop.paying.size
   expect figure(tab, "Waiting")[1] == "Longest wait 6m 20s · {line.gave_up} gave up"
   expect figure(tab, "Browsing")[1] == "{shop.just_looked.with_commas()} left without buying"

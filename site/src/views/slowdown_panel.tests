@@ -1,5 +1,5 @@
 import test_tabs { BrowserTab, css }
-import ../helpers { figure, next_ticket, open_console, open_with_saved, step, time_shown }
+import ../helpers { figure, finish, next_ticket, open_console, open_with_saved, step, time_shown }
 
 with test_tabs
 
@@ -51,11 +51,6 @@ fn bank_row(tab: BrowserTab) -> List<Text> {
   tab.texts(css("[aria-label=Slowdowns] li:first-child :is(strong, button, .trouble)"))
 }
 
-fn final_orders(tab: BrowserTab) -> Text {
-  tab.click("Skip to the end")
-  figure(tab, "Orders")[0]
-}
-
 fn own_moves(tab: BrowserTab) -> List<Text> { tab.texts(css(".log .engineer span")).reversed() }
 
 test "the night's own trouble has no button, even after a reload" {
@@ -67,7 +62,7 @@ test "the night's own trouble has no button, even after a reload" {
   expect bank_row(tab) == ["Slow bank · 3m left", "Tonight's trouble"]
   tab.reload()
   expect bank_row(tab) == ["Slow bank · 3m left", "Tonight's trouble"]
-  expect final_orders(tab) == "18,193"
+  expect finish(tab) == "18,193"
 }
 
 test "trouble takes over an injected slowdown, and lasts three minutes from then" {
@@ -82,7 +77,7 @@ test "trouble takes over an injected slowdown, and lasts three minutes from then
   expect bank_row(tab) == ["Slow bank · 10s left", "Tonight's trouble"]
   step(tab, 1)
   expect time_shown(tab) == "20:14:00" and bank_row(tab) == ["Slow bank", "Inject"]
-  expect final_orders(tab) == "18,095"
+  expect finish(tab) == "18,095"
 }
 
 test "ending an injected slowdown doesn't ward off the trouble" {
@@ -93,7 +88,7 @@ test "ending an injected slowdown doesn't ward off the trouble" {
   tab.click("End Slow bank")
   step(tab, 3)
   expect bank_row(tab) == ["Slow bank · 3m left", "Tonight's trouble"]
-  expect final_orders(tab) == "17,905"
+  expect finish(tab) == "17,905"
 }
 
 test "another slowdown can be injected and ended during the trouble" {
@@ -103,7 +98,7 @@ test "another slowdown can be injected and ended during the trouble" {
   step(tab, 2)
   tab.click("End Cold cache")
   expect tab.texts(css("li.active strong")) == ["Slow bank · 2m left"]
-  expect final_orders(tab) == "18,115"
+  expect finish(tab) == "18,115"
 }
 
 test "once the trouble is over, its slowdown can be injected and ended again" {
@@ -113,7 +108,7 @@ test "once the trouble is over, its slowdown can be injected and ended again" {
   step(tab, 1)
   tab.click("End Slow bank")
   expect own_moves(tab) == ["You injected: Slow bank.", "You ended: Slow bank."]
-  expect final_orders(tab) == "18,269"
+  expect finish(tab) == "18,269"
 }
 
 test "a rehearsal that was saved with the trouble ended opens without that, and keeps its best" {
@@ -124,7 +119,7 @@ test "a rehearsal that was saved with the trouble ended opens without that, and 
   tab.store(:local, "records", `{"orders_by_night":{"lanterns":19322}}`)
   expect time_shown(tab) == "20:11:40" and own_moves(tab).is_empty()
   expect bank_row(tab) == ["Slow bank · 2m 20s left", "Tonight's trouble"]
-  expect final_orders(tab) == "18,193"
+  expect finish(tab) == "18,193"
   tab.click("Rehearse again")
   expect tab.texts(css(".best")) == ["Best 19,322"]
 }
