@@ -4,7 +4,7 @@ import ./costs { Slowdown }
 import ./figures { Figures, Trouble }
 import ./moves { Move }
 import ./nights { Name, Night, OwnNight }
-import ./sale { Sale }
+import ./sale { Sale, the_end }
 import ./shelf { Shelf }
 
 pub const diwali = Figures {
@@ -46,6 +46,31 @@ pub fn night_of(figures: Figures) -> Night { :own(OwnNight { id: "a", name: "Diw
 
 pub fn play(edit sale: Sale, ticks: Int) {
   for _ in 0..ticks { sale.step() }
+}
+
+// Plays a night as far as `until`. The engineer makes each move at its tick, unless it's refused.
+pub fn played(night: Night, moves: [(Int, Move)] = [], until: Int = the_end) -> Sale {
+  var sale = Sale(night)
+  for (tick, move) in moves {
+    if tick > until { break }
+    sale.run_until(tick)
+    _ = sale.make(move, :engineer)
+  }
+
+  sale.run_until(until)
+  sale
+}
+
+// Times the first few generated moves from the opening, with a short pause after each. Returns them
+// with the tick at which the last pause ends.
+pub fn close_together(turns: [(Move, u8)], most: Int, longest_pause: Int) -> (List<(Int, Move)>, Int) {
+  var moves = List<(Int, Move)>(), tick = 0
+  for (move, pause) in turns[..min(turns.size, most)] {
+    moves.push((tick, move))
+    tick += Int(pause) % (longest_pause + 1)
+  }
+
+  (moves, tick)
 }
 
 // Opens the page with few frames a second, so that a test can play a long stretch of it.

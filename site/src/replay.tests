@@ -1,17 +1,8 @@
-import ./helpers { night_of, troubled_diwali }
-
-fn played(night: Night, turns: [(Move, u8)]) -> Sale {
-  var sale = Sale(night)
-  for (move, pause) in turns[..min(turns.size, 6)] {
-    _ = sale.make(move, :engineer)
-    helpers.play(edit sale, pause % 16)
-  }
-
-  sale
-}
+import ./helpers { close_together, night_of, played, troubled_diwali }
 
 test "rewinding gives back exactly the sale that was" (night: Night, turns: List<(Move, u8)>) {
-  earlier = played(night, turns)
+  (moves, until) = close_together(turns, 6, 15)
+  earlier = played(night, moves, until: until)
   var later = copy earlier
   later.step()
   _ = later.make(:switch(:coupons, false), :engineer)
@@ -20,28 +11,32 @@ test "rewinding gives back exactly the sale that was" (night: Night, turns: List
 }
 
 test "keeping a feature that was never off changes nothing" {
-  var sale = played(:gremlins, [(:let_in(900), 9), (:slow(:bank, true), 12), (:set_limit(95), 3)])
-  _ = sale.make(:switch(:coupons, true), :engineer)
-  sale.run_until(the_end)
+  sale = played(:gremlins, [
+    (0, :let_in(900)),
+    (9, :slow(:bank, true)),
+    (21, :set_limit(95)),
+    (24, :switch(:coupons, true)),
+  ])
   expect keeping(sale, [:coupons]).history == sale.history
 }
 
 test "keeping a feature keeps what it needs, and no other" {
-  var sale = Sale(:gremlins)
-  _ = sale.make(:use_autopilot(false), :engineer)
-  for feature in [Feature.videos, :photos, :coupons] {
-    _ = sale.make(:switch(feature, false), :engineer)
-  }
-
-  sale.run_until(the_end)
+  sale = played(:gremlins, [
+    (0, :use_autopilot(false)),
+    (0, :switch(:videos, false)),
+    (0, :switch(:photos, false)),
+    (0, :switch(:coupons, false)),
+  ])
   for sample in keeping(sale, [:videos]).history {
     expect Feature.all.filter(feature => not sample.board.is_on(feature)) == [:coupons]
   }
 }
 
 test "the rivals face the engineer's slowdowns, and none of their other moves" {
-  sale =
-    played(:lanterns, [(:hold_gate(true), 5), (:slow(:cache, true), 4), (:slow(:cache, false), 0)])
+  moves: List<(Int, Move)> = [
+    (0, :hold_gate(true)), (5, :slow(:cache, true)), (9, :slow(:cache, false)),
+  ]
+  sale = played(:lanterns, moves, until: 9)
   for rival in [hands_off(sale), without_gate(sale)] {
     expect rival.history[..20].count(sample => sample.slowdowns == [:cache]) == 4
     expect rival.is_over() and not rival.is_held
@@ -70,18 +65,14 @@ test "an old script's moves on the night's trouble are left out of it, and of ev
   }
 }
 
-// Spreads the moves over the whole night, and stops at `until`.
-fn played_until(night: Night, turns: [(Move, u8)], until: Int) -> Sale {
-  var sale = Sale(night), tick = 0
+fn spread_over_the_night(turns: [(Move, u8)]) -> List<(Int, Move)> {
+  var moves = List<(Int, Move)>(), tick = 0
   for (move, pause) in turns {
     tick += pause % 8 * 6
-    if tick > until { break }
-    sale.run_until(tick)
-    _ = sale.make(move, :engineer)
+    moves.push((tick, move))
   }
 
-  sale.run_until(until)
-  sale
+  moves
 }
 
 // If a replay drifted, the debrief would credit the drift to a sacrifice.
@@ -91,37 +82,40 @@ test "a whole night replays exactly, and can be gone back into" (
   ticks_back: u8,
 ) {
   set_time_limit(120s)
-  sale = played_until(night, turns, the_end)
+  moves = spread_over_the_night(turns)
+  sale = played(night, moves)
   expect keeping(sale, []).history == sale.history
   expect resumed(json.decode<Script>(json.encode(script_of(sale)))) == sale
   tick = max(sale.now - ticks_back, 0)
-  expect rewound(sale, tick) == played_until(night, turns, tick)
+  expect rewound(sale, tick) == played(night, moves, until: tick)
 }
 
 test "another night keeps the settings, but not a batch that was let in" {
-  sale = played(:lanterns, [(:set_limit(60), 0), (:let_in(9), 0), (:switch(:coupons, false), 0)])
+  sale = played(
+    :lanterns,
+    [(0, :set_limit(60)), (0, :let_in(9)), (0, :switch(:coupons, false))],
+    until: 0,
+  )
   expect moved_to(sale, :gremlins)
-    == played(:gremlins, [(:set_limit(60), 0), (:switch(:coupons, false), 0)])
+    == played(:gremlins, [(0, :set_limit(60)), (0, :switch(:coupons, false))], until: 0)
 }
 
 test "the savings' replays repeat the least rate, and the rivals don't use it" {
   set_time_limit(120s)
-  var sale = played(:lanterns, [(:set_least_rate(1200), 2), (:set_least_rate(1000), 0)])
-  sale.run_until(the_end)
+  sale = played(:lanterns, [(0, :set_least_rate(1200)), (2, :set_least_rate(1000))])
   expect keeping(sale, [:videos]).history[..3].map(sample => sample.admitted) == [200, 200, 167]
   expect hands_off(sale) == hands_off(Sale(:lanterns))
   expect without_gate(sale) == without_gate(Sale(:lanterns))
 }
 
 test "another night doesn't keep this one's trouble" {
-  sale = played(night_of(troubled_diwali), [(:slow(:bank, true), 0)])
-  expect moved_to(sale, :gremlins) == played(:gremlins, [(:slow(:bank, true), 0)])
+  sale = played(night_of(troubled_diwali), [(0, :slow(:bank, true))], until: 0)
+  expect moved_to(sale, :gremlins) == played(:gremlins, [(0, :slow(:bank, true))], until: 0)
   expect moved_to(sale, sale.night) == sale
 }
 
 test "a kept feature stays on, though the engineer told the console that it may switch" {
-  var sale = played(:lanterns, [(:use_autopilot(false), 1), (:use_autopilot(true), 0)])
-  sale.run_until(the_end)
+  sale = played(:lanterns, [(0, :use_autopilot(false)), (1, :use_autopilot(true))])
   expect sale.history.any(sample => not sample.board.is_on(:videos))
   expect keeping(sale, [:videos]).history.all(sample => sample.board.is_on(:videos))
 }
