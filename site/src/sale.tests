@@ -1,5 +1,5 @@
 import ./figures { Figures, Trouble }
-import ./helpers { night_of, play, stall, stampede, troubled_diwali }
+import ./helpers { close_together, night_of, play, stall, stampede, troubled_diwali }
 
 fn projected_peak(sale: Sale) -> Int { forecast.peak(sale.projection()).load }
 
@@ -198,12 +198,21 @@ fn Watcher.see_admitted(edit self, sale: Sale, count: Size) {
   @waiting.remove_range(0, count)
 }
 
+// The line is the watcher's own, those inside are in order, and nobody who waits was passed over.
+fn Watcher.see_order(self, sale: Sale) {
+  in_line = sale.line.waiting.map(shopper => shopper.ticket)
+  inside = sale.shop.browsing.map(visit => visit.shopper.ticket)
+  expect in_line == @waiting.map(it => it.0) and inside == inside.sorted()
+  if inside.last() is some(newest) { expect in_line.all(ticket => ticket > newest) }
+}
+
 fn Watcher.make(edit self, edit sale: Sale, move: Move) {
   entered = sale.shop.entered
   _ = sale.make(move, :engineer)
   asked = if move is :let_in(count) and sale.now < 180 { Int(count) } else { 0 }
   expect sale.shop.entered - entered == min(asked, @waiting.size)
   @see_admitted(sale, min(asked, @waiting.size))
+  @see_order(sale)
   expect_needs_met(sale.board)
 
   if move is :set_least_rate(rate) and sale.now < 180 { @least_rate = rate }
@@ -217,11 +226,13 @@ fn Watcher.make(edit self, edit sale: Sale, move: Move) {
 fn Watcher.step(edit self, edit sale: Sale) {
   (shop, board, pinned) = (copy sale.shop, copy sale.board, copy sale.pinned)
   (now, prices, waiting) = (sale.now, plain_prices(sale), @waiting.size)
+  was_shown_over_limit = projected_peak(sale) > sale.limit_load()
   sale.step()
   count = sale.shop.entered - shop.entered
   @see_admitted(sale, count)
   @let_time_pass(sale.night, now + 1)
-  expect (sale.line.waiting.size, sale.line.joined) == (@waiting.size, @joined)
+  expect sale.line.joined == @joined
+  @see_order(sale)
   @see_slowdowns(sale)
 
   inside = forecast.project(shop, now, prices)
@@ -230,7 +241,7 @@ fn Watcher.step(edit self, edit sale: Sale) {
   limit = sale.limit * one_percent
   is_over_limit = projected.any(load => load > limit)
   if is_over_limit { @shut_ticks += 1 }
-  expect count == 0 or not (is_over_limit or sale.is_held or now >= 180)
+  expect count == 0 or not (is_over_limit or was_shown_over_limit or sale.is_held or now >= 180)
   expect sale.history[now].prices(sale.checkout()) == prices
 
   // An open gate admits the greater of the two rates, unless the line or the room runs out first.
@@ -263,16 +274,20 @@ const needs: List<(Feature, Feature)> = [
   (:bundles, :suggestions), (:delivery, :stock), (:gift_wrap, :delivery),
 ]
 
+// By the list above, and by the page's own.
 fn expect_needs_met(board: Switchboard) {
   expect needs.all(((feature, needed)) => board.is_on(needed) or not board.is_on(feature))
+  for feature in Feature.all.filter(it => board.is_on(it)) {
+    expect feature.needs().all(needed => board.is_on(needed))
+  }
 }
 
-// Plays a night to its very end, making each move at its tick and checking every tick and move.
-// Returns how many ticks began over the limit.
-fn watch(night: Night, moves: [(Int, Move)]) -> Int {
+// Plays a night to its very end, or through `last_tick`, making each move at its tick and checking
+// every tick and move. Returns how many ticks began over the limit.
+fn watch(night: Night, moves: [(Int, Move)], last_tick: Int = the_end) -> Int {
   var sale = Sale(night), watcher = Watcher {}
   watcher.let_time_pass(night, 0)
-  while not sale.is_over() {
+  while not sale.is_over() and sale.now <= last_tick {
     for (tick, move) in moves {
       if tick == sale.now { watcher.make(edit sale, move) }
     }
@@ -341,6 +356,14 @@ test "the three rules hold all night, whenever the engineer acts" (
 ) {
   set_time_limit(120s)
   _ = watch(night, turns.map(((occasion, delay, move)) => (tick_of(occasion) + delay % 32, move)))
+}
+
+test "the three rules hold through a quick run of moves at the opening" (
+  night: Night,
+  turns: List<(Move, u8)>,
+) {
+  (moves, last_tick) = close_together(turns, 8, 7)
+  _ = watch(night, moves, last_tick: last_tick)
 }
 
 test "the three rules hold when everything happens at once, and around closing time" {
