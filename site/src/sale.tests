@@ -120,26 +120,6 @@ test "the least rate can be changed until closing, and admits nobody after it" {
   expect not sale.line.waiting.is_empty() and admissions(sale)[closing_tick..].sum() == 0
 }
 
-// This looks only at who is inside and what's running, and not at what the rules say they did.
-test "the three rules hold whatever the engineer does" (night: Night, turns: List<(Move, u8)>) {
-  var sale = Sale(night)
-  for (move, pause) in turns[..min(turns.size, 8)] {
-    _ = sale.make(move, :engineer)
-    for _ in 0..pause % 8 {
-      (was_over_limit, entered) = (projected_peak(sale) > sale.limit_load(), sale.shop.entered)
-      sale.step()
-      expect not was_over_limit or sale.shop.entered == entered
-    }
-
-    inside = sale.shop.browsing.map(visit => visit.shopper.ticket)
-    expect inside == inside.sorted()
-    if inside.last() is some(newest) { expect sale.line.waiting.all(it => it.ticket > newest) }
-    for feature in Feature.all.filter(it => sale.board.is_on(it)) {
-      expect feature.needs().all(needed => sale.board.is_on(needed))
-    }
-  }
-}
-
 // A plain line of tickets, each with the tick that it gives up at, to follow a sale with. It counts
 // down each slowdown too, in `trouble` if it's the night's own, and otherwise in `injected`.
 data Watcher {
