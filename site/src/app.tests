@@ -103,10 +103,12 @@ test "the sale waits while the help is open, and doesn't hear its keys" {
   expect not tab.is_visible("Three rules always hold") and tab.is_visible("Play")
 }
 
-test "the help explains the least rate" {
+test "the help explains the least rate, and gives the sale's own limits" {
   tab = open_console()
   tab.click("How it works")
   expect tab.has_text(css(".help"), "set “Admit at least” to as many as 6,000 shoppers a minute")
+  expect tab.has_text(css(".help"), "payments get stuck, and fail after twenty seconds.")
+  expect tab.has_text(css(".help"), "minor features once the wait reaches five minutes,")
 }
 
 test "random use doesn't break the page" {

@@ -75,7 +75,7 @@ pub fn Draft.problem(self, field: Field, others: Shelf) -> Text? {
     :at_door if @read_at_door() is none => "Enter {describe_whole_number(0, max_crowd)}."
     :arrivals => @arrivals_problem()
     :payments if @read_payments() is none =>
-      "Enter {describe_whole_number(1, figures.max_payments)}."
+      "Enter {describe_whole_number(figures.min_payments, figures.max_payments)}."
     :buyers if @read_buyers() is none =>
       "Enter {describe_whole_number(figures.min_buyers, figures.max_buyers)}."
     :troubles => @troubles_problem()
@@ -108,7 +108,7 @@ fn Draft.troubles_problem(self) -> Text? {
     other = @troubles[..place].first_where(it => it.clashes_with(trouble)) else continue
     times =
       [other, trouble].map(it => clock.hour_and_minute(it.minute * ticks_a_minute)).join(" and ")
-    return "{trouble.slowdown.label} is at {times}. Two of one kind must be at least three minutes apart."
+    return "{trouble.slowdown.label} is at {times}. {wording.troubles_must_be_apart}"
   }
 
   none

@@ -6,6 +6,7 @@ import ./costs { Slowdown, slowdown_minutes }
 
 pub const max_crowd = 100_000
 pub const max_arrivals = 20_000
+pub const min_payments = 1
 pub const max_payments = 100
 pub const min_buyers = 5
 pub const max_buyers = 95
@@ -13,7 +14,7 @@ pub const max_troubles = 6
 
 pub type AtDoor = Int where 0 <= it <= max_crowd
 pub type Arrival = Int where 0 <= it <= max_arrivals
-pub type Payments = Int where 1 <= it <= max_payments
+pub type Payments = Int where min_payments <= it <= max_payments
 pub type BuyerPercent = Int where min_buyers <= it <= max_buyers
 pub type Minute = Int where 0 <= it < sale_minutes
 

@@ -63,7 +63,11 @@ pub fn played(night: Night, moves: [(Int, Move)] = [], until: Int = the_end) -> 
 
 // Times the first few generated moves from the opening, with a short pause after each. Returns them
 // with the tick at which the last pause ends.
-pub fn close_together(turns: [(Move, u8)], most: Int, longest_pause: Int) -> (List<(Int, Move)>, Int) {
+pub fn close_together(
+  turns: [(Move, u8)],
+  most: Int,
+  longest_pause: Int,
+) -> (List<(Int, Move)>, Int) {
   var moves = List<(Int, Move)>(), tick = 0
   for (move, pause) in turns[..min(turns.size, most)] {
     moves.push((tick, move))

@@ -5,8 +5,11 @@ import ./costs { Slowdown }
 import ./features { Feature }
 import ./figures
 
+pub const min_limit = 50
+pub const max_limit = 100
+
 // The most that checkout's load may be projected to reach, as a percentage of its capacity.
-pub type Limit = Int where 50 <= it <= 100
+pub type Limit = Int where min_limit <= it <= max_limit
 
 pub const max_least_rate = 6000
 

@@ -6,7 +6,7 @@ import ./past { Past }
 
 // A payment is tried once a tick. If it hasn't got through after this many tries, the order is
 // lost.
-const payment_tries = 2
+pub const payment_tries = 2
 
 // A shopper's spell of browsing or of paying: the tick it began at, and the one it must end at.
 pub data Visit { shopper: Shopper, since: Int, until: Int }

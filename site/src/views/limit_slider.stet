@@ -1,6 +1,6 @@
 // The slider that sets the limit on projected load, by mouse, keys or touch.
 import browser
-import ../moves { Limit }
+import ../moves { Limit, max_limit, min_limit }
 import ../rehearsal
 
 pub view LimitSlider(is_closed: Bool) {
@@ -51,8 +51,8 @@ view Track(is_closed: Bool) {
   <input
     type="range"
     aria-label="Limit on projected load"
-    min="50"
-    max="100"
+    min={min_limit}
+    max={max_limit}
     disabled={is_closed}
     value={Int(rehearsal.sale.limit)}
     on.input={if Limit.of(value) is some(limit) { ask_for(limit) }}

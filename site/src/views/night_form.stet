@@ -1,13 +1,23 @@
 // The form that describes a night of the engineer's own.
 import icons { Icon }
 import widgets/dialog
-import ../clock { sale_minutes, ticks_a_minute }
-import ../costs { Slowdown }
+import ../clock { closing_tick, sale_minutes, tick_seconds, ticks_a_minute }
+import ../costs { Slowdown, slowdown_minutes }
 import ../draft { Draft, Field }
-import ../figures { Minute, Trouble, max_crowd, max_troubles }
+import ../figures {
+  Minute, Trouble, max_arrivals, max_buyers, max_crowd, max_payments, max_troubles, min_buyers,
+  min_payments,
+}
+import ../nights { longest_name }
 import ../own_nights
 import ../rehearsal
-import ../wording
+import ../wording { describe_range, in_words }
+
+const opening_time = clock.hour_and_minute(0)
+
+// The three nights' checkout, in the form's own units.
+const usual_payments = F64(costs.usual.capacity) / F64(tick_seconds * costs.full_payment_cost)
+const usual_buyers = F64(costs.usual.buyers) / 10.0
 
 // A key that's pressed in a dialog never reaches the page, and a click outside doesn't close this.
 pub view NightForm(first: Draft, on.close) {
@@ -36,7 +46,7 @@ pub view NightForm(first: Draft, on.close) {
     <form on.submit={save()}>
       <h2>{@title}</h2>
       <Entry field={:name} label="Name" text={edit @draft.name} problem={problem(:name)}>
-        "Up to 30 characters, and unlike any other night's."
+        "Up to {longest_name} characters, and unlike any other night's."
       </Entry>
       <Entry
         field={:at_door}
@@ -44,7 +54,7 @@ pub view NightForm(first: Draft, on.close) {
         text={edit @draft.at_door}
         problem={problem(:at_door)}
       >
-        "Shoppers already waiting at 20:00, from 0 to 100,000."
+        "Shoppers already waiting at {opening_time}, {describe_range(0, max_crowd)}."
       </Entry>
       <Entry
         field={:arrivals}
@@ -52,7 +62,8 @@ pub view NightForm(first: Draft, on.close) {
         text={edit @draft.arrivals}
         problem={problem(:arrivals)}
       >
-        "1 to 30 numbers from 0 to 20,000, with spaces between them, or pasted from a spreadsheet. "
+        "1 to {sale_minutes} numbers {describe_range(0, max_arrivals)}, "
+        "with spaces between them, or pasted from a spreadsheet. "
         "The last repeats until closing."
       </Entry>
       <Crowd draft={@draft}/>
@@ -62,12 +73,14 @@ pub view NightForm(first: Draft, on.close) {
         text={edit @draft.payments}
         problem={problem(:payments)}
       >
-        "Checkout's capacity, from 1 to 100, with every feature on, no slowdown and nobody browsing. "
-        "The three nights have 15.625."
+        "Checkout's capacity, {describe_range(min_payments, max_payments)}, "
+        "with every feature on, no slowdown and nobody browsing. "
+        "The three nights have {usual_payments}."
       </Entry>
       <Entry field={:buyers} label="Buyers" text={edit @draft.buyers} problem={problem(:buyers)}>
-        "The percentage of shoppers who buy with every feature on, from 5 to 95. "
-        "The three nights have 63.3%."
+        "The percentage of shoppers who buy with every feature on, "
+        "{describe_range(min_buyers, max_buyers)}. "
+        "The three nights have {usual_buyers}%."
       </Entry>
       <TroubleRows troubles={edit @draft.troubles} problem={problem(:troubles)}/>
       <footer>
@@ -133,9 +146,9 @@ view Crowd(draft: Draft) {
       }
     </div>
     <small>
-      <span>"20:00"</span>
+      <span>{opening_time}</span>
       if @busiest > 0 { <span>"Up to {@busiest.with_commas()} a minute"</span> }
-      <span>"20:30"</span>
+      <span>{clock.hour_and_minute(closing_tick)}</span>
     </small>
   </figure>
 }
@@ -193,8 +206,9 @@ view TroubleRows(edit troubles: List<Trouble>, problem: Text?) {
       </button>
     }
     <About field={:troubles} problem={problem}>
-      "Up to six slowdowns, which last three minutes each and can't be ended. "
-      "Two of one kind must be at least three minutes apart."
+      "Up to {in_words(max_troubles)} slowdowns, "
+      "which last {in_words(slowdown_minutes)} minutes each and can't be ended. "
+      {wording.troubles_must_be_apart}
     </About>
   </fieldset>
 }

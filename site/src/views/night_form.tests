@@ -244,4 +244,7 @@ test "each field's hint gives its limits" {
     "The percentage of shoppers who buy with every feature on, from 5 to 95. The three nights have 63.3%.",
     "Up to six slowdowns, which last three minutes each and can't be ended. Two of one kind must be at least three minutes apart.",
   ]
+  expect tab.texts(css(".crowd small span")) == ["20:00", "20:30"]
+  expect wording.shelf_is_full
+    == "The browser keeps six nights of your own. Delete one to make another."
 }
