@@ -5,7 +5,7 @@ import ./shelf { Shelf, read_saved }
 
 live saved = storage.slot("own-nights", Shelf(), from_text: read_saved)
 
-pub live kept = @saved.value
+pub live shelf = @saved.value
 
 // Returns false if it's refused.
 pub fn save(night: OwnNight) -> Bool { @saved.change(it => it.put(night)) }

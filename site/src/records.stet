@@ -19,7 +19,7 @@ table saved_name(night: Night) -> Str? {
 }
 
 pub fn best(night: Night) -> Int? {
-  if night is :own(own) { return own_nights.kept.best(own.id) }
+  if night is :own(own) { return own_nights.shelf.best(own.id) }
   @saved.value.orders_by_night.get(try saved_name(night))
 }
 

@@ -34,7 +34,7 @@ pub live checkout = @sale.checkout()
 pub live outlook = Outlook(@sale)
 
 // This differs from the sale's night once that has been edited or deleted, in any tab.
-live night_as_it_stands = own_nights.kept.current(@sale.night)
+live night_as_it_stands = own_nights.shelf.current(@sale.night)
 
 // How many more shoppers the chart should suppose were let in now. Before opening, that's the whole
 // line, to show what the gate is for.

@@ -28,19 +28,19 @@ pub view LogPanel() {
 
 // Dragging the limit makes many moves in a tick, and only the last of them has any effect.
 fn without_slider_steps(journal: [Entry]) -> List<Entry> {
-  var kept = List<Entry>()
+  var shown = List<Entry>()
   for entry in journal {
     if entry.move is :set_limit(_)
-        and kept.last() is some(last)
+        and shown.last() is some(last)
         and last.move is :set_limit(_)
         and last.tick == entry.tick {
-      _ = kept.pop()
+      _ = shown.pop()
     }
 
-    kept.push(entry)
+    shown.push(entry)
   }
 
-  kept
+  shown
 }
 
 fn describe(entry: Entry) -> Text {

@@ -29,7 +29,7 @@ pub view NightForm(first: Draft, on.close) {
   live title = if first.name.is_empty() { "Describe a night" } else { "Edit this night" }
 
   fn problem(field: Field) -> Text? {
-    if @has_tried { @draft.problem(field, own_nights.kept) } else { none }
+    if @has_tried { @draft.problem(field, own_nights.shelf) } else { none }
   }
 
   fn save() {
@@ -84,7 +84,7 @@ pub view NightForm(first: Draft, on.close) {
       </Entry>
       <TroubleRows troubles={edit @draft.troubles} problem={problem(:troubles)}/>
       <footer>
-        if not own_nights.kept.has_room_for(@draft.id) {
+        if not own_nights.shelf.has_room_for(@draft.id) {
           <p class="problem" role="alert">{wording.shelf_is_full}</p>
         }
         <button type="button" on.click={on.close()}>"Cancel"</button>

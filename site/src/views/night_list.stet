@@ -18,7 +18,7 @@ pub view NightList() {
       for night in nights.made_up key night.title() {
         <div class="night"><Choice night={night}/></div>
       }
-      for own in own_nights.kept.all() key own.id {
+      for own in own_nights.shelf.all() key own.id {
         <div class="night own">
           <Choice night={:own(own)}/>
           <button
@@ -42,10 +42,10 @@ pub view NightList() {
       <button class="primary" on.click={rehearsal.play_or_pause()}>
         <Icon name={icons.door_open}/>"Open the doors"
       </button>
-      <button disabled={own_nights.kept.is_full()} on.click={@editing = Draft { id: page.uuid() }}>
+      <button disabled={own_nights.shelf.is_full()} on.click={@editing = Draft { id: page.uuid() }}>
         <Icon name={icons.plus}/>"New night"
       </button>
-      if own_nights.kept.is_full() { <small>{wording.shelf_is_full}</small> }
+      if own_nights.shelf.is_full() { <small>{wording.shelf_is_full}</small> }
     </div>
   </div>
   if @editing is some(draft) { <NightForm first={draft} on.close={@editing = none}/> }
