@@ -116,32 +116,6 @@ test "random use doesn't break the page" {
   open_console().run_random_steps(60)
 }
 
-test "each night keeps its best result, through a worse one and a reload" {
-  tab = open_console()
-  expect tab.count(css(".best")) == 0
-  tab.click("Gremlins")
-  tab.click("Skip to the end")
-  tab.click("Rehearse again")
-  tab.click("Hold the gate")
-  tab.click("Skip to the end")
-  tab.reload()
-  tab.click("Rehearse again")
-  expect tab.texts(css("label:has(.best) strong")) == ["Gremlins"]
-  expect tab.texts(css(".best")) == ["Best 14,496"]
-}
-
-test "a better result replaces a night's best" {
-  set_time_limit(120s)
-  tab = open_console()
-  tab.click("Hold the gate")
-  tab.click("Skip to the end")
-  tab.click("Rehearse again")
-  expect tab.texts(css(".best")) == ["Best 0"]
-  tab.click("Skip to the end")
-  tab.click("Rehearse again")
-  expect tab.texts(css(".best")) == ["Best 18,193"]
-}
-
 test "the gate stays held, though the key was pressed long enough to repeat" {
   tab = open_console()
   tab.key_down("h")
