@@ -9,7 +9,7 @@ pub view Floor() {
   live scale = scene.scale_of(rehearsal.sale.night)
 
   <section class="panel floor" aria-label="The shop floor">
-    <Figures/>
+    <Readouts/>
     <div class="stage">
       <FloorPicture/>
       if rehearsal.has_started {
@@ -23,30 +23,30 @@ pub view Floor() {
   </section>
 }
 
-view Figures() {
+view Readouts() {
   live line = rehearsal.sale.line
   live shop = rehearsal.sale.shop
   live load = rehearsal.checkout.percent(rehearsal.sale.latest_load())
 
   <dl class="figures">
-    <Figure name="Waiting" value={@line.waiting.size.with_commas()} note={line_note()}/>
-    <Figure
+    <Readout name="Waiting" value={@line.waiting.size.with_commas()} note={line_note()}/>
+    <Readout
       name="Admitting"
       value="{rehearsal.outlook.rate_a_minute().with_commas()}/min"
       note={ticket_note()}
     />
-    <Figure
+    <Readout
       name="Browsing"
       value={@shop.browsing.size.with_commas()}
       note="{@shop.just_looked.with_commas()} left without buying"
     />
-    <Figure
+    <Readout
       name="Checkout load"
       value="{@load}%"
       note="{@shop.paying.size.with_commas()} stuck paying"
       is_bad={@load > 100}
     />
-    <Figure
+    <Readout
       name="Orders"
       value={@shop.orders.with_commas()}
       note="{@shop.failed.with_noun("payment")} failed"
@@ -67,7 +67,7 @@ fn ticket_note() -> Text {
   "Next is ticket {next.ticket.with_commas()}"
 }
 
-view Figure(name: Str, value: Str, note: Str, is_bad: Bool = false) {
+view Readout(name: Str, value: Str, note: Str, is_bad: Bool = false) {
   <div data-figure={name}>
     <dt>{name}</dt>
     <dd class="value">{value}</dd>

@@ -45,18 +45,18 @@ pub view NightForm(first: Draft, on.close) {
   <dialog.AlertDialog class="night-form" aria-label={@title} on.close={on.close()}>
     <form on.submit={save()}>
       <h2>{@title}</h2>
-      <Entry field={:name} label="Name" text={edit @draft.name} problem={problem(:name)}>
+      <TextField field={:name} label="Name" text={edit @draft.name} problem={problem(:name)}>
         "Up to {longest_name} characters, and unlike any other night's."
-      </Entry>
-      <Entry
+      </TextField>
+      <TextField
         field={:at_door}
         label="At the door"
         text={edit @draft.at_door}
         problem={problem(:at_door)}
       >
         "Shoppers already waiting at {opening_time}, {describe_range(0, max_crowd)}."
-      </Entry>
-      <Entry
+      </TextField>
+      <TextField
         field={:arrivals}
         label="Arrivals each minute"
         text={edit @draft.arrivals}
@@ -65,9 +65,9 @@ pub view NightForm(first: Draft, on.close) {
         "1 to {sale_minutes} numbers {describe_range(0, max_arrivals)}, "
         "with spaces between them, or pasted from a spreadsheet. "
         "The last repeats until closing."
-      </Entry>
+      </TextField>
       <Crowd draft={@draft}/>
-      <Entry
+      <TextField
         field={:payments}
         label="Payments a second"
         text={edit @draft.payments}
@@ -76,12 +76,17 @@ pub view NightForm(first: Draft, on.close) {
         "Checkout's capacity, {describe_range(min_payments, max_payments)}, "
         "with every feature on, no slowdown and nobody browsing. "
         "The three nights have {usual_payments}."
-      </Entry>
-      <Entry field={:buyers} label="Buyers" text={edit @draft.buyers} problem={problem(:buyers)}>
+      </TextField>
+      <TextField
+        field={:buyers}
+        label="Buyers"
+        text={edit @draft.buyers}
+        problem={problem(:buyers)}
+      >
         "The percentage of shoppers who buy with every feature on, "
         "{describe_range(min_buyers, max_buyers)}. "
         "The three nights have {usual_buyers}%."
-      </Entry>
+      </TextField>
       <TroubleRows troubles={edit @draft.troubles} problem={problem(:troubles)}/>
       <footer>
         if not own_nights.shelf.has_room_for(@draft.id) {
@@ -95,7 +100,7 @@ pub view NightForm(first: Draft, on.close) {
 }
 
 // One typed field. Its children explain it.
-view Entry(field: Field, label: Str, edit text: Text, problem: Text?, children: view()) {
+view TextField(field: Field, label: Str, edit text: Text, problem: Text?, children: view()) {
   <div class="entry" data-field={field.name}>
     <label for="night-{field.name}">{label}</label>
     if field == :arrivals {
