@@ -30,15 +30,17 @@ claim never uses rehearsal.let_in except [LetInButton]
 // can get around the limit by raising it, or release the gate.
 claim never uses rehearsal.make except [GatePanel, FeaturePanel, SlowdownPanel, commands.press]
 
-// There's no other way into the shop. The five after `let_in` have claims about whom they admit,
-// and the reports can't change the sale.
+// There's no other way into the shop.
 claim never uses Shop.enter except [
+  // Each of these has a claim about whom it admits.
   rehearsal.let_in,
   Sale.step,
   rehearsal.make,
   replay.rewound,
   replay.moved_to,
+  // This has none. That it brings back just what was saved is only tested.
   bookmark.saved_sale,
+  // These return only figures, so they can't change the sale.
   report.hands_off,
   report.without_gate,
   report.appraise,

@@ -37,16 +37,19 @@ fn play(night: Night, entries: [Entry], until: Int, kept: [Feature] = []) -> Sal
 
 fn by_engineer(tick: Int, move: Move) -> Entry { Entry { tick, actor: :engineer, move } }
 
-// Enough to play a sale again as far as it has got. It has only the engineer's moves, since the
-// console and the night repeat their own.
+// A replay needs only these, since the console and the night make their own moves again.
+fn engineers_moves(sale: Sale) -> List<Entry> {
+  sale.journal.filter(entry => entry.actor == :engineer)
+}
+
+// Enough to play a sale again as far as it has got.
 pub data Script { night: Night = :lanterns, moves: List<Entry> = [], now: Int = 0 }
 pub Script is Json
 
 pub fn script_of(sale: Sale) -> Script {
   claim identical(result.night, sale.night)
 
-  moves = sale.journal.filter(entry => entry.actor == :engineer)
-  Script { night: sale.night, moves, now: sale.now }
+  Script { night: sale.night, moves: engineers_moves(sale), now: sale.now }
 }
 
 pub fn resumed(script: Script) -> Sale {
@@ -69,7 +72,7 @@ pub fn rewound(sale: Sale, tick: Int) -> Sale {
     move is not :let_in(_) or sale.journal.any(entry => entry.move == move)
   }
 
-  play(sale.night, script_of(sale).moves, tick)
+  play(sale.night, engineers_moves(sale), tick)
 }
 
 // Another night, about to open, with whatever the engineer had set up for this one.
@@ -79,7 +82,7 @@ pub fn moved_to(sale: Sale, night: Night) -> Sale {
   claim identical(result.night, night)
 
   var fresh = Sale(night)
-  for entry in script_of(sale).moves {
+  for entry in engineers_moves(sale) {
     if entry.move is not :let_in(_) { _ = fresh.make(entry.move, entry.actor) }
   }
 
@@ -92,12 +95,12 @@ pub fn keeping(sale: Sale, kept: [Feature]) -> Sale {
   claim identical(result.night, sale.night)
   claim every feature in kept { is_kept(result, feature) }
 
-  play(sale.night, script_of(sale).moves, the_end, kept: kept)
+  play(sale.night, engineers_moves(sale), the_end, kept: kept)
 }
 
 // A fair rival has to face the slowdowns that the engineer injected, for just as long.
 fn injections(sale: Sale) -> List<Entry> {
-  sale.journal.filter(entry => entry.actor == :engineer and entry.move is :slow(_, _))
+  engineers_moves(sale).filter(entry => entry.move is :slow(_, _))
 }
 
 pub fn hands_off(sale: Sale) -> Sale {

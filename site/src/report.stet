@@ -1,7 +1,9 @@
 // What the debrief says about a finished sale.
+import ./features { Feature }
 import ./ledger { Saving }
 import ./replay
 import ./sale { Sale }
+import ./shop { Shop }
 
 // How one playing of a night went. `loads` has a percentage of capacity for each tick.
 pub data Outcome { orders: Int, failed: Int, loads: List<Int> }
@@ -15,18 +17,23 @@ pub fn outcome(sale: Sale) -> Outcome {
 pub fn hands_off(sale: Sale) -> Outcome { outcome(replay.hands_off(sale)) }
 pub fn without_gate(sale: Sale) -> Outcome { outcome(replay.without_gate(sale)) }
 
-// Adds to a saving what it was really worth, by comparing a night that keeps its feature on with
-// one that needn't. It couldn't have been kept without what it needs, so both nights keep those.
-// Keeping a feature on keeps on all that it needs, since the switchboard refuses to drop them.
+// Fills in what a sacrifice saved, by comparing a night that keeps its feature on with one that
+// keeps only what the feature needs. So a feature gets no credit for giving up those.
 pub fn appraise(sale: Sale, saving: Saving) -> Saving {
-  needs = saving.feature.needs()
-  given_up = if needs.is_empty() { sale.shop } else { replay.keeping(sale, needs).shop }
-  kept = replay.keeping(sale, [saving.feature]).shop
+  given_up = shop_keeping(sale, saving.feature.needs())
+  kept = shop_keeping(sale, [saving.feature])
   Saving {
     ..saving,
     orders_saved: given_up.orders - kept.orders,
     failures_avoided: kept.failed - given_up.failed,
   }
+}
+
+// The shop as it would have ended with these features kept on. That keeps on all that they need
+// too, since the switchboard refuses to drop those.
+fn shop_keeping(sale: Sale, kept: [Feature]) -> Shop {
+  // Replays are slow, and one that keeps nothing would only play the very same sale again.
+  if kept.is_empty() { sale.shop } else { replay.keeping(sale, kept).shop }
 }
 
 pub table Ending | label: Str {
