@@ -80,6 +80,13 @@ test "before the doors open, a tab follows its night and keeps its settings" {
   expect tab.is_checked("Lantern Night") and tab.is_visible("Limit 90%")
 }
 
+test "a batch that's pointed at is still previewed when its night changes" {
+  tab = open_on(diwali)
+  tab.hover("Let in 250")
+  store_nights(tab, [("Diwali", Figures { ..diwali, at_door: 500 })])
+  expect waiting(tab) == "500" and tab.texts(css(".supposed")) == ["If 250 came in now: 23%"]
+}
+
 test "a rehearsal keeps its figures until it's back before the doors opened" {
   tab = open_on(diwali)
   step(tab, 7)

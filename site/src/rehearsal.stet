@@ -81,9 +81,7 @@ pub fn step_once() {
 
 // Moves that were made in the last minute are forgotten, so that others can be tried.
 pub fn rewind() {
-  replace_sale(replay.rewound(@sale, max(@sale.now - ticks_a_minute, 0)))
-  @considered = 0
-  settle()
+  go_back_to(replay.rewound(@sale, max(@sale.now - ticks_a_minute, 0)))
 }
 
 pub fn skip_to_end() {
@@ -91,13 +89,19 @@ pub fn skip_to_end() {
   settle()
 }
 
-pub fn start_over() {
-  replace_sale(Sale(@night_as_it_stands))
+pub fn start_over() { go_back_to(Sale(@night_as_it_stands)) }
+
+// This isn't going back. A night is only chosen before the doors open, so the clock is already
+// still, and the batch buttons stay where they are, perhaps with the pointer on one.
+pub fn choose_night(night: Night) { replace_sale(replay.moved_to(@sale, night)) }
+
+fn go_back_to(take earlier: Sale) {
+  replace_sale(earlier)
+
+  // The debrief may have taken a batch's button away, with no event to say that it was left.
   @considered = 0
   settle()
 }
-
-pub fn choose_night(night: Night) { replace_sale(replay.moved_to(@sale, night)) }
 
 fn replace_sale(take sale: Sale) {
   @sale = sale
